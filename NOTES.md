@@ -1,0 +1,14 @@
+# Notes
+
+## Open questions about the spec
+- **Do empty cells count toward the total difference?** Here they don't: the total is over pairs of neighboring items. Moving an item away from all the others would then always lower it, so a swap only ever exchanges two items, and the empty cells stay where the seating left them.
+- **Are the "examples" the items?** Here they are. The map is trained on the same vectors that it seats.
+- **How many borders "differ most"?** The spec gives no cutoff, so the result ranks every border between two items, and the caller takes as many as it wants.
+
+## Rules that must always hold
+1. Every item gets exactly one cell, which is on the grid and isn't blocked, and no two items share one.
+2. A pinned item is in the cell where I put it.
+3. A swap is kept only if it lowers the total difference between neighbors.
+4. Too many items for the grid is an error before any training starts, and a request that makes sense is never refused.
+5. The borders are those of the seating that I was given, with the largest difference first.
+6. The same items, grid, pins and options give me the same gallery.
