@@ -1,0 +1,103 @@
+// The grid: which cells there are, which of them are open, and which are neighbors.
+
+// Square cells have up to four neighbors, and hexagonal ones up to six. Hexagons have a point at
+// the top, and the odd rows are shifted right by half a cell.
+pub type Shape = square | hexagonal
+
+// Columns and rows count from 0, at the top left.
+pub data Cell { column: Int, row: Int }
+
+Cell is Shown {
+  fn text(self) -> Text { "column {@column}, row {@row}" }
+}
+
+pub type GridError = negative_size | too_many_cells | blocked_outside(Cell)
+
+GridError is Shown {
+  fn text(self) -> Text {
+    match self {
+      :negative_size => "a grid can't have a negative number of columns or rows"
+      :too_many_cells => "the grid has more cells than a list can hold"
+      :blocked_outside(cell) => "the blocked cell at {cell} is outside the grid"
+    }
+  }
+}
+
+const max_list_size = 1 << 48
+
+// Inside the package, a cell goes by its index, which counts along each row in turn.
+pub type Grid {
+  pub readonly shape: Shape,
+  pub readonly columns: Size,
+  pub readonly rows: Size,
+  internal readonly open: List<Bool>,
+}
+
+// Makes a grid in which every cell is open except those that are blocked.
+pub fn Grid.new(shape: Shape, columns: Int, rows: Int, blocked: [Cell] = []) -> Grid
+    fails GridError {
+  if columns < 0 or rows < 0 { fail GridError.negative_size }
+  if max(columns, rows) > max_list_size or i128(columns) * i128(rows) > max_list_size {
+    fail GridError.too_many_cells
+  }
+
+  var open = List.filled(columns * rows, true)
+  for cell in blocked {
+    if not (0 <= cell.column < columns and 0 <= cell.row < rows) {
+      fail GridError.blocked_outside(cell)
+    }
+
+    open[cell.row * columns + cell.column] = false
+  }
+
+  Grid { shape, columns, rows, open }
+}
+
+// Whether the cell is on the grid, blocked or not.
+pub fn Grid.has(self, cell: Cell) -> Bool { 0 <= cell.column < @columns and 0 <= cell.row < @rows }
+
+// Whether the cell is on the grid and isn't blocked.
+pub fn Grid.is_open(self, cell: Cell) -> Bool { @has(cell) and @open[@index_of(cell)] }
+
+// The number of open cells, which is the most items that the grid can seat.
+pub fn Grid.capacity(self) -> Int { @open.count(is_open => is_open) }
+
+// Every cell, blocked or not, in reading order.
+pub fn Grid.cells(self) -> List<Cell> { List.filled_by(@open.size, index => @cell_at(index)) }
+
+// The open cells that share a side with this one, in reading order.
+pub fn Grid.neighbors(self, cell: Cell) -> List<Cell> {
+  var found = List<Cell>()
+  if not @has(cell) { return found }
+  for row in cell.row - 1..cell.row + 2 {
+    for column in cell.column - 1..cell.column + 2 {
+      other = Cell { column, row }
+      if @is_open(other) and @share_a_side(cell, other) { found.push(other) }
+    }
+  }
+
+  found
+}
+
+fn Grid.share_a_side(self, a: Cell, b: Cell) -> Bool {
+  across = (@half_steps(a) - @half_steps(b)).abs()
+  down = (a.row - b.row).abs()
+  (down == 0 and across == 2) or (down == 1 and across <= 1)
+}
+
+// How far the cell is to the right of the first one, in halves of a cell.
+fn Grid.half_steps(self, cell: Cell) -> Int {
+  2 * cell.column + if @shape is :hexagonal { cell.row.floor_mod(2) } else { 0 }
+}
+
+internal fn Grid.index_of(self, cell: Cell) -> Int {
+  require @has(cell)
+
+  cell.row * @columns + cell.column
+}
+
+internal fn Grid.cell_at(self, index: Int) -> Cell {
+  require 0 <= index < @open.size
+
+  Cell { column: index % @columns, row: index / @columns }
+}

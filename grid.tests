@@ -1,0 +1,39 @@
+fn at(column: Int, row: Int) -> Cell { Cell { column, row } }
+
+test "a square cell has four neighbors, and fewer in a corner" {
+  grid = Grid.new(:square, 3, 3)
+  expect grid.neighbors(at(1, 1)) == [at(1, 0), at(0, 1), at(2, 1), at(1, 2)]
+  expect grid.neighbors(at(2, 0)) == [at(1, 0), at(2, 1)]
+}
+
+test "a hexagon has six neighbors, which lean right in an odd row" {
+  grid = Grid.new(:hexagonal, 3, 4)
+  expect grid.neighbors(at(1, 1)) == [at(1, 0), at(2, 0), at(0, 1), at(2, 1), at(1, 2), at(2, 2)]
+  expect grid.neighbors(at(1, 2)) == [at(0, 1), at(1, 1), at(0, 2), at(2, 2), at(0, 3), at(1, 3)]
+}
+
+test "a blocked cell is nobody's neighbor, and can be listed twice" {
+  grid = Grid.new(:square, 2, 2, blocked: [at(1, 0), at(1, 0)])
+  expect grid.capacity() == 3 and grid.has(at(1, 0)) and not grid.is_open(at(1, 0))
+  expect grid.neighbors(at(0, 0)) == [at(0, 1)]
+}
+
+test "a cell outside the grid isn't open, and has no neighbors" {
+  grid = Grid.new(each(Shape.all), 3, 2)
+  cell = each(at(-1, 0), at(3, 0), at(0, 2), at(Int.max_value(), Int.min_value()))
+  expect not grid.is_open(cell) and grid.neighbors(cell).is_empty()
+}
+
+test "cells are listed in reading order" {
+  expect Grid.new(:square, 2, 2).cells() == [at(0, 0), at(1, 0), at(0, 1), at(1, 1)]
+  expect Grid.new(:square, 0, 5).cells().is_empty()
+}
+
+test "a grid that can't exist is refused" {
+  expect Grid.new(:square, -1, -1) fails :negative_size
+  expect Grid.new(:square, 1 << 32, 1 << 32) fails :too_many_cells
+  expect Grid.new(:square, 3, 2, blocked: [at(3, 0)]) fails :blocked_outside(Cell {
+    column: 3,
+    row: 0,
+  })
+}
