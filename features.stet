@@ -1,0 +1,62 @@
+// The items' feature vectors, and how different two items are.
+
+import math
+
+// A difference is a whole number of steps, so totals are exact, and rounding can't make a swap and
+// its reverse both look like gains. A step is about a trillionth of the widest feature's range.
+const step_bits = 40
+const steps_per_unit = F64(1 << step_bits)
+
+// The items' vectors, one after another. They're moved to center on 0, and all scaled by the same
+// power of two to lie between -1 and 1, so squaring one can't overflow whatever units it came in.
+internal type Features {
+  internal readonly count: Size,
+  internal readonly width: Size,
+  values: List<F64>,
+  exponent: Int,
+}
+
+// The items have to be of one length, and their numbers finite.
+internal fn Features.of(items: [List<F64>]) -> Features {
+  width = items.first()?.size else 0
+  var middles = List<F64>(), reach = 0.0
+  for feature in 0..width {
+    var low = F64.infinity(), high = -F64.infinity()
+    for item in items {
+      (low, high) = (min(low, item[feature]), max(high, item[feature]))
+    }
+
+    middle = low / 2.0 + high / 2.0
+    middles.push(middle)
+    reach = max(reach, max(high - middle, middle - low))
+  }
+
+  (_, exponent) = reach.frexp()
+  var values = List<F64>()
+  for item in items {
+    for feature, value in item { values.push((value - middles[feature]).ldexp(-exponent)) }
+  }
+
+  Features { count: items.size, width, values, exponent }
+}
+
+internal fn Features.vector(self, item: Int) -> [F64] { @values[item * @width..][..@width] }
+
+// The straight-line distance between two items, in steps.
+internal fn Features.difference(self, a: Int, b: Int) -> Int {
+  steps_between(@vector(a), @vector(b))
+}
+
+// Converts steps to the units that the caller's features are in.
+internal fn Features.in_callers_units(self, steps: Int) -> F64 {
+  F64(steps).ldexp(@exponent - step_bits)
+}
+
+internal fn steps_between(a: [F64], b: [F64]) -> Int {
+  steps = squared_distance(a, b).sqrt() * steps_per_unit
+  (steps + 0.5).to_int() else panic("scaled features lie between -1 and 1")
+}
+
+internal inline fn squared_distance(a: [F64], b: [F64]) -> F64 {
+  math.sum_of_pairs(a, b, (x, y) => (x - y) * (x - y))
+}
