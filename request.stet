@@ -1,0 +1,54 @@
+// What a caller asks for, and the reasons that it can be refused.
+
+import ./grid { Cell, Grid }
+
+// Keeps an item, which is a position in the caller's list, in one cell.
+pub data Pin { item: Int, cell: Cell }
+
+pub type ArrangeError =
+  | too_many_items(Int, Int)  // The number of items, and the number of open cells.
+  | uneven_features(Int)      // This item's vector isn't as long as the first item's.
+  | not_finite(Int)           // This item has a feature that's infinite or NaN.
+  | unknown_item(Pin)
+  | cell_not_open(Pin)          // The cell is blocked, or outside the grid.
+  | conflicting_pins(Pin, Pin)  // They put one item in two cells, or two items in one.
+
+ArrangeError is Shown {
+  fn text(self) -> Text {
+    match self {
+      :too_many_items(items, cells) => "the grid has {cells.with_noun("open cell", "open cells")}, too few for {items.with_noun("item", "items")}"
+      :uneven_features(item) => "item {item} doesn't have as many features as item 0"
+      :not_finite(item) => "item {item} has a feature that isn't a finite number"
+      :unknown_item(pin) => "item {pin.item} is pinned, but there's no such item"
+      :cell_not_open(pin) => "item {pin.item} is pinned to {pin.cell}, which isn't an open cell"
+      :conflicting_pins(a, b) =>
+        "item {a.item} can't be pinned to {a.cell} while item {b.item} is pinned to {b.cell}"
+    }
+  }
+}
+
+internal fn check_request(items: [List<F64>], grid: Grid, pins: [Pin]) fails ArrangeError {
+  capacity = grid.capacity()
+  if items.size > capacity { fail :too_many_items(items.size, capacity) }
+  for item, vector in items {
+    if vector.size != items[0].size { fail :uneven_features(item) }
+    if not vector.all(value => value.is_finite()) { fail :not_finite(item) }
+  }
+
+  check_pins(items.size, grid, pins)
+}
+
+// A pin that's given twice has only one meaning, so it's accepted.
+fn check_pins(item_count: Int, grid: Grid, pins: [Pin]) fails ArrangeError {
+  var by_item = Map<Int, Pin>(), by_cell = Map<Cell, Pin>()
+  for pin in pins {
+    if not 0 <= pin.item < item_count { fail :unknown_item(pin) }
+    if not grid.is_open(pin.cell) { fail :cell_not_open(pin) }
+    if (by_item.get(pin.item) else by_cell.get(pin.cell)) is some(earlier) and earlier != pin {
+      fail :conflicting_pins(earlier, pin)
+    }
+
+    by_item[pin.item] = pin
+    by_cell[pin.cell] = pin
+  }
+}
