@@ -11,6 +11,9 @@ Cell is Shown {
   fn text(self) -> Text { "column {@column}, row {@row}" }
 }
 
+// A place in a drawing of the grid. Neighbors' centers are 1 apart, and y grows downward.
+pub data Point { x: F64, y: F64 }
+
 pub type GridError = negative_size | too_many_cells | blocked_outside(Cell)
 
 GridError is Shown {
@@ -79,6 +82,18 @@ pub fn Grid.neighbors(self, cell: Cell) -> List<Cell> {
   found
 }
 
+// The middle of a cell. The first cell's is at (0, 0).
+pub fn Grid.center(self, cell: Cell) -> Point {
+  Point { x: F64(cell.column) + F64(@shift(cell.row)) / 2.0, y: F64(cell.row) * @row_height() }
+}
+
+internal fn Grid.row_height(self) -> F64 {
+  match @shape {
+    :square => 1.0
+    :hexagonal => F64(0.75).sqrt()
+  }
+}
+
 fn Grid.share_a_side(self, a: Cell, b: Cell) -> Bool {
   across = (@half_steps(a) - @half_steps(b)).abs()
   down = (a.row - b.row).abs()
@@ -86,8 +101,11 @@ fn Grid.share_a_side(self, a: Cell, b: Cell) -> Bool {
 }
 
 // How far the cell is to the right of the first one, in halves of a cell.
-fn Grid.half_steps(self, cell: Cell) -> Int {
-  2 * cell.column + if @shape is :hexagonal { cell.row.floor_mod(2) } else { 0 }
+internal fn Grid.half_steps(self, cell: Cell) -> Int { 2 * cell.column + @shift(cell.row) }
+
+// How far a whole row is shifted to the right, in halves of a cell.
+fn Grid.shift(self, row: Int) -> Int {
+  if @shape is :hexagonal { row.floor_mod(2) } else { 0 }
 }
 
 internal fn Grid.index_of(self, cell: Cell) -> Int {

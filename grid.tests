@@ -37,3 +37,13 @@ test "a grid that can't exist is refused" {
     row: 0,
   })
 }
+
+test "neighbors are exactly the cells whose centers are 1 apart" {
+  grid = Grid.new(each(Shape.all), 4, 5)
+  for a in grid.cells() {
+    for b in grid.cells() {
+      (p, q) = (grid.center(a), grid.center(b))
+      expect grid.neighbors(a).has(b) == (p.x - q.x).hypot(p.y - q.y).is_near(1.0, 1e-9)
+    }
+  }
+}

@@ -8,3 +8,4 @@ pub type Grid = grid.Grid
 pub type GridError = grid.GridError
 pub type Shape = grid.Shape
 pub type Cell = grid.Cell
+pub type Point = grid.Point

@@ -1,0 +1,49 @@
+import ./grid { Shape }
+
+fn ramp(count: Int) -> Features {
+  Features.of(List.filled_by(count, item => List.filled(1, F64(item))))
+}
+
+// The first feature of each cell's model.
+fn levels(models: Models, grid: Grid) -> List<F64> {
+  List.filled_by(grid.open.size, index => models.vector(index)[0])
+}
+
+test "a row of cells learns a ramp in order" {
+  grid = Grid.new(each(Shape.all), 12, 1)
+  found = levels(train(ramp(24), grid, [], 20, each(0..4)), grid)
+  expect found.is_sorted() or found.reversed().is_sorted()
+  expect (found[0] - found[11]).abs() > 1.0  // The whole ramp is 23/16 long.
+}
+
+test "a pin decides which way the ramp runs" {
+  grid = Grid.new(:square, 12, 1)
+  column = each(0, 11)
+  pins = [Pin { item: 0, cell: Cell { column, row: 0 } }]
+  found = levels(train(ramp(24), grid, pins, 20, each(0..4)), grid)
+  expect if column == 0 { found.is_sorted() } else { found.reversed().is_sorted() }
+}
+
+test "a pull moves each cell by a bell curve of its distance from the winner" {
+  grid = Grid.new(each(Shape.all), 9, 9)
+  winner = Cell { column: each(0, 4), row: each(3, 8) }
+  var models = Models { width: 1, values: List.filled(81, 0.0) }
+  models.pull(grid, winner, [1.0], Pull { strength: 0.5, radius: 0.8 })
+  for index, cell in grid.cells() {
+    (p, q) = (grid.center(cell), grid.center(winner))
+    in_reach = (cell.column - winner.column).abs() <= 2 and (cell.row - winner.row).abs() <= 2
+    expected = if in_reach {
+      0.5 * (-(p.x - q.x).hypot(p.y - q.y).powi(2) / 1.28).exp()
+    } else {
+      0.0
+    }
+
+    expect (levels(models, grid)[index] - expected).abs() < 1e-6
+  }
+}
+
+test "a blocked cell is never the best match" {
+  grid = Grid.new(:square, 3, 1, blocked: [Cell { column: 1, row: 0 }])
+  models = Models { width: 1, values: [0.0, 0.5, 0.75] }
+  expect models.best_match(grid, [0.5]) == Cell { column: 2, row: 0 }
+}
