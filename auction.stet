@@ -1,0 +1,75 @@
+// Seats the items, one per cell, each near a model that it resembles.
+//
+// Many items can match the same cell best. Serving them in turn would leave the last ones whatever
+// holes remain, anywhere on the grid. So they bid for cells, as in Bertsekas's auction algorithm,
+// and a crowd spreads outward by nudging its neighbors along.
+
+import ./features { Features, squared_distance }
+import ./grid { Grid }
+import ./request { Pin }
+import ./seating { Seating }
+import ./training { Models }
+
+// Each bid raises a price by at least the increment. A small one gives a closer match, and a large
+// one a shorter auction. So it starts as a share of the usual gap between one model and the next,
+// and grows after every round of as many bids as there are items. Once it's larger than any
+// distance, a cell that nobody has bid for is always the best buy, so the auction ends.
+const first_increment_share = 0.05
+const increment_growth = 1.15
+const least_increment = 1e-24
+
+// The request has to have passed `check_request`.
+internal fn seat_items(features: Features, grid: Grid, pins: [Pin], models: Models) -> Seating {
+  var seating = Seating.new(features.count, grid.open.size)
+  for pin in pins {
+    if seating.seats[pin.item] is none { _ = seating.seat(pin.item, grid.index_of(pin.cell)) }
+  }
+
+  var lots = List<Int>(), waiting = Deque<Int>()
+  for cell, is_open in grid.open {
+    if is_open and seating.occupants[cell] is none { lots.push(cell) }
+  }
+
+  for item, seat in seating.seats {
+    if seat is none { waiting.push_back(item) }
+  }
+
+  var prices = List.filled(lots.size, 0.0), bids = 0
+  var increment = max(first_increment_share * usual_gap(models, lots), least_increment)
+  while waiting.pop_front() is some(item) {
+    (lot, margin) = best_buy(features.vector(item), models, lots, prices)
+    prices[lot] += margin + increment
+    if seating.seat(item, lots[lot]) is some(outbid) { waiting.push_back(outbid) }
+    bids += 1
+    if bids % features.count == 0 { increment *= increment_growth }
+  }
+
+  seating
+}
+
+// The median of the squared distances from each lot's model to the next one's.
+fn usual_gap(models: Models, lots: [Int]) -> F64 {
+  if lots.size < 2 { return 0.0 }
+  var gaps = List.filled_by(
+    lots.size - 1,
+    at => squared_distance(models.vector(lots[at]), models.vector(lots[at + 1])),
+  )
+  gaps.sort_by(gap => gap)
+  gaps[gaps.size / 2]
+}
+
+// Returns the lot that costs the item least, counting its model's distance and its price, and how
+// much more the next best would cost.
+fn best_buy(item: [F64], models: Models, lots: [Int], prices: [F64]) -> (Int, F64) {
+  var best = 0, least = F64.infinity(), second = F64.infinity()
+  for lot, cell in lots {
+    cost = squared_distance(models.vector(cell), item) + prices[lot]
+    if cost < least {
+      (best, least, second) = (lot, cost, least)
+    } else if cost < second {
+      second = cost
+    }
+  }
+
+  (best, second - least)
+}

@@ -1,0 +1,77 @@
+fn at(column: Int, row: Int) -> Cell { Cell { column, row } }
+
+fn numbers(values: [Int]) -> List<List<F64>> { values.map(value => List.filled(1, F64(value))) }
+
+// What each cell holds, in reading order, with a dot for no item.
+fn picture(gallery: Gallery, values: [Int]) -> Text {
+  gallery.grid.cells()
+    .map(cell => gallery.item_at(cell).map(item => "{values[item]}") else ".")
+    .join(" ")
+}
+
+test "numbers line up in order, starting from the pinned one" {
+  values = [5, 2, 7, 0, 3, 6, 1, 4]
+  grid = Grid.new(each(Shape.all), 8, 1)
+  gallery =
+    arrange(numbers(values), grid, [Pin { item: 3, cell: at(7, 0) }], Options { seed: each(0..4) })
+  expect picture(gallery, values) == "7 6 5 4 3 2 1 0"
+}
+
+test "identical items, which all want one cell, each get their own" {
+  gallery = arrange(List.filled(30, List.filled(each(0, 2), 1.0)), Grid.new(each(Shape.all), 6, 5))
+  expect Set.of(gallery.seats).size == 30
+}
+
+test "no items make an empty gallery, even on a grid with no cells" {
+  gallery = arrange([], Grid.new(:hexagonal, each(0, 3), each(0, 3)))
+  expect gallery.seats.is_empty() and gallery.item_at(at(0, 0)) is none
+}
+
+test "too many items is an error, and no time goes on training" {
+  grid = Grid.new(:square, 2, 2, blocked: [at(0, 0)])
+  endless = Options { rounds: Int.max_value() }
+  expect arrange(numbers([1, 2, 3, 4]), grid, options: endless) fails :too_many_items(4, 3)
+}
+
+// A generated request, described cell by cell so that it always makes sense. The features have few
+// values, so there are many ties.
+type Level = Int where 0 <= it <= 5
+type Plan = blocked | empty | loose(Level, Level) | pinned(Level, Level)
+type Plans = List<Plan> where it.size <= 24
+type Columns = Int where 1 <= it <= 6
+data Sketch { shape: Shape, columns: Columns, plans: Plans, seed: Int }
+data Request { items: List<List<F64>>, grid: Grid, pins: List<Pin>, options: Options }
+
+fn Sketch.request(self) -> Request {
+  var items = List<List<F64>>(), blocked = List<Cell>(), pins = List<Pin>()
+  for index, plan in @plans {
+    cell = at(index % @columns, index / @columns)
+    if plan is :pinned(_, _) { pins.push(Pin { item: items.size, cell }) }
+    match plan {
+      :blocked => blocked.push(cell)
+      :empty => {}
+      :loose(x, y) | :pinned(x, y) => items.push([F64(x), F64(y)])
+    }
+  }
+
+  grid = Grid.new(@shape, @columns, @plans.size.ceil_div(@columns), blocked)
+  Request { items, grid, pins, options: Options { seed: @seed, rounds: 3 } }
+}
+
+fn Request.run(self) -> Gallery { arrange(@items, @grid, @pins, @options) }
+
+test "every item gets one open cell of its own, and pins hold" (sketch: Sketch) {
+  asked = sketch.request()
+  gallery = asked.run()
+  expect gallery.seats.size == asked.items.size
+  expect gallery.seats.all(cell => asked.grid.is_open(cell))
+  expect Set.of(gallery.seats).size == asked.items.size
+  expect asked.pins.all(pin => gallery.seats[pin.item] == pin.cell)
+  expect asked.grid.cells().all(cell => gallery.item_at(cell) == gallery.seats.find(cell))
+}
+
+test "the same request gives the same gallery, however its pins are listed" (sketch: Sketch) {
+  asked = sketch.request()
+  repeated = Request { ..asked, pins: asked.pins.reversed() + asked.pins }
+  expect asked.run().seats == repeated.run().seats
+}
