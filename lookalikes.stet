@@ -7,6 +7,7 @@ import ./features { Features }
 import ./grid as grids
 import ./request { check_request }
 import ./seating { Seating }
+import ./swaps { improve }
 import ./training { train }
 
 pub type Grid = grids.Grid
@@ -22,6 +23,8 @@ pub data Options {
   seed: Int = 0,
   // How many times the map is shown each item.
   rounds: Int where it >= 1 = 20,
+  // How many columns and rows apart two items may be, for a swap to be tried. 0 turns swaps off.
+  swap_reach: Size = 3,
 }
 
 // An item goes by its position in the list that was given to `arrange`.
@@ -43,7 +46,8 @@ pub fn arrange(
   check_request(items, grid, pins)
   features = Features.of(items)
   models = train(features, grid, pins, options.rounds, options.seed)
-  seating = seat_items(features, grid, pins, models)
+  var seating = seat_items(features, grid, pins, models)
+  improve(edit seating, features, grid, pins, options.swap_reach)
   seats = seating.seats.map(seat => grid.cell_at(seat else panic("the auction seats every item")))
   Gallery { grid, seats, seating }
 }

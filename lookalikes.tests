@@ -75,3 +75,57 @@ test "the same request gives the same gallery, however its pins are listed" (ske
   repeated = Request { ..asked, pins: asked.pins.reversed() + asked.pins }
   expect asked.run().seats == repeated.run().seats
 }
+
+// A plain model, which shares nothing with the package's code: the cells' centers, and from them
+// the distance between each two items that sit side by side.
+fn plain_borders(asked: Request, seats: [Cell]) -> Map<(Cell, Cell), F64> {
+  is_hexagonal = asked.grid.shape is :hexagonal
+  var borders = Map<(Cell, Cell), F64>()
+  for i, a in seats {
+    for j, b in seats {
+      across = F64(a.column - b.column)
+        + if is_hexagonal { F64(a.row % 2 - b.row % 2) / 2.0 } else { 0.0 }
+      down = F64(a.row - b.row) * if is_hexagonal { 0.866 } else { 1.0 }
+      if (a.row, a.column) < (b.row, b.column) and across.hypot(down) < 1.01 {
+        (p, q) = (asked.items[i], asked.items[j])
+        borders[(a, b)] = (p[0] - q[0]).hypot(p[1] - q[1])
+      }
+    }
+  }
+
+  borders
+}
+
+fn plain_total(asked: Request, seats: [Cell]) -> F64 {
+  var total = 0.0
+  for _, difference in plain_borders(asked, seats) { total += difference }
+  total
+}
+
+fn Request.with_reach(self, swap_reach: Size) -> Request {
+  Request { ..self, options: Options { ..@options, swap_reach } }
+}
+
+test "swaps change the seating only for the better, and fill the same cells" (sketch: Sketch) {
+  asked = sketch.request()
+  (before, after) = (asked.with_reach(0).run().seats, asked.run().seats)
+  expect before == after or plain_total(asked, after) < plain_total(asked, before)
+  expect Set.of(before) == Set.of(after)
+}
+
+type Reach = Int where 1 <= it <= 6
+
+test "no swap within reach is left that would lower the total" (sketch: Sketch, reach: Reach) {
+  asked = sketch.request().with_reach(reach)
+  seats = asked.run().seats
+  total = plain_total(asked, seats)
+  for i, a in seats {
+    for j, b in seats[..i] {
+      if asked.pins.any(pin => pin.item == i or pin.item == j) { continue }
+      if (a.column - b.column).abs() > reach or (a.row - b.row).abs() > reach { continue }
+      var swapped = copy seats
+      swapped.swap(i, j)
+      expect plain_total(asked, swapped) > total - 1e-9
+    }
+  }
+}

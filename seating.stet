@@ -21,3 +21,10 @@ internal fn Seating.seat(edit self, item: Int, cell: Int) -> Int? {
   @occupants[cell] = item
   ousted
 }
+
+// Has the items in two cells change places.
+internal fn Seating.swap(edit self, a: Int, b: Int) {
+  @occupants.swap(a, b)
+  if @occupants[a] is some(item) { @seats[item] = a }
+  if @occupants[b] is some(item) { @seats[item] = b }
+}

@@ -1,0 +1,30 @@
+// Seats these levels in a row as they're given, and returns the row after swaps.
+fn improved(levels: [Int], reach: Size, pinned: [Int] = []) -> List<Int> {
+  features = Features.of(levels.map(level => List.filled(1, F64(level))))
+  var seating = Seating.new(levels.size, levels.size)
+  for item in 0..levels.size { _ = seating.seat(item, item) }
+  pins = pinned.map(item => Pin { item, cell: Cell { column: item, row: 0 } })
+  improve(edit seating, features, Grid.new(:square, levels.size, 1), pins, reach)
+  seating.occupants.filter_map(item => levels[try item])
+}
+
+test "two items that are out of order change places" {
+  expect improved([0, 2, 1, 3], 1) == [0, 1, 2, 3]
+
+  // With no limit on reach, the two ends are tried first, and swapping them is just as good.
+  expect improved([0, 2, 1, 3], 1 << 56) == [3, 2, 1, 0]
+}
+
+test "a swap that leaves the total as it was isn't kept" {
+  expect improved([0, 1], 1) == [0, 1]
+  expect improved([0, 1, 1], 2) == [0, 1, 1]
+}
+
+test "a pinned item stays, however badly it fits" {
+  expect improved([0, 9, 0, 0], 3, pinned: [1]) == [0, 9, 0, 0]
+}
+
+test "only items within reach are swapped" {
+  expect improved([0, 9, 0, 9, 0, 9], 2, pinned: [0, 2, 3, 5]) == [0, 9, 0, 9, 0, 9]
+  expect improved([0, 9, 0, 9, 0, 9], 3, pinned: [0, 2, 3, 5]) == [0, 0, 0, 9, 9, 9]
+}
