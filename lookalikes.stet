@@ -2,7 +2,10 @@
 
 pub module
 
+import math
+
 import ./auction { seat_items }
+import ./borders { ranked_borders }
 import ./features { Features }
 import ./grid as grids
 import ./request { check_request }
@@ -15,6 +18,7 @@ pub type GridError = grids.GridError
 pub type Shape = grids.Shape
 pub type Cell = grids.Cell
 pub type Point = grids.Point
+pub type Border = borders.Border
 pub type Pin = request.Pin
 pub type ArrangeError = request.ArrangeError
 
@@ -32,6 +36,8 @@ pub type Gallery {
   pub readonly grid: Grid,
   // The cell of each item.
   pub readonly seats: List<Cell>,
+  // Every border between two items, with the largest difference first.
+  pub readonly borders: List<Border>,
   seating: Seating,
 }
 
@@ -49,10 +55,20 @@ pub fn arrange(
   var seating = seat_items(features, grid, pins, models)
   improve(edit seating, features, grid, pins, options.swap_reach)
   seats = seating.seats.map(seat => grid.cell_at(seat else panic("the auction seats every item")))
-  Gallery { grid, seats, seating }
+  Gallery { grid, seats, borders: ranked_borders(seating, features, grid), seating }
 }
 
 // The item in a cell, or none if the cell is empty, blocked or outside the grid.
 pub fn Gallery.item_at(self, cell: Cell) -> Int? {
   if @grid.has(cell) { @seating.occupants[@grid.index_of(cell)] } else { none }
 }
+
+// The borders where neighbors differ most, up to `count` of them. Items that are the same have no
+// edge to show between them, so there may be fewer.
+pub fn Gallery.sharpest_borders(self, count: Size) -> List<Border> {
+  @borders.first_items(count).filter(border => border.difference > 0.0)
+}
+
+// The sum of the differences at all the borders, which is what swaps lower. Of two galleries with
+// the same cells filled, the one with the lower total is smoother.
+pub fn Gallery.total_difference(self) -> F64 { math.sum_of(@borders, border => border.difference) }

@@ -1,3 +1,5 @@
+import random
+
 fn at(column: Int, row: Int) -> Cell { Cell { column, row } }
 
 fn numbers(values: [Int]) -> List<List<F64>> { values.map(value => List.filled(1, F64(value))) }
@@ -128,4 +130,39 @@ test "no swap within reach is left that would lower the total" (sketch: Sketch, 
       expect plain_total(asked, swapped) > total - 1e-9
     }
   }
+}
+
+test "the sharpest border is where two families meet" {
+  values = [101, 1, 100, 1, 103, 0]
+  gallery = arrange(numbers(values), Grid.new(:square, 6, 1), [Pin { item: 5, cell: at(0, 0) }])
+  expect picture(gallery, values) == "0 1 1 100 101 103"
+  expect gallery.sharpest_borders(1) == [Border { a: at(2, 0), b: at(3, 0), difference: 99.0 }]
+  expect gallery.sharpest_borders(9).map(border => border.difference) == [99.0, 2.0, 1.0, 1.0]
+  expect gallery.borders.map(border => border.a.column) == [2, 4, 0, 3, 1]
+  expect gallery.total_difference() == 103.0
+}
+
+test "the borders are those of the seating, each once, largest first" (sketch: Sketch) {
+  asked = sketch.request()
+  gallery = asked.run()
+  var expected = plain_borders(asked, gallery.seats)
+  for border in gallery.borders {
+    expect expected.swap_remove((border.a, border.b)) is some(difference)
+      and (border.difference - difference).abs() < 1e-10
+  }
+
+  expect expected.is_empty()
+  expect gallery.borders.map(border => -border.difference).is_sorted()
+  expect (gallery.total_difference() - plain_total(asked, gallery.seats)).abs() < 1e-9
+}
+
+test "a shuffled sheet of points is put back together" {
+  var items = List.filled_by(
+    48,
+    item => List.filled_by(2, axis => F64(if axis == 0 { item % 8 } else { item / 8 })),
+  )
+  var rng = random.new(1)
+  rng.shuffle(edit items)
+  gallery = arrange(items, Grid.new(:square, 8, 6), options: Options { seed: each(0..3) })
+  expect gallery.borders.size == 82 and gallery.borders.all(border => border.difference == 1.0)
 }
