@@ -87,6 +87,43 @@ pub fn Grid.center(self, cell: Cell) -> Point {
   Point { x: F64(cell.column) + F64(@shift(cell.row)) / 2.0, y: F64(cell.row) * @row_height() }
 }
 
+// The corners of a cell, clockwise, for drawing it.
+pub fn Grid.corners(self, cell: Cell) -> List<Point> {
+  middle = @center(cell)
+  half = @side_length() / 2.0
+  offsets: List<(F64, F64)> = match @shape {
+    :square => [(-0.5, -half), (0.5, -half), (0.5, half), (-0.5, half)]
+    :hexagonal => [
+      (-0.5, -half),
+      (0.0, -2.0 * half),
+      (0.5, -half),
+      (0.5, half),
+      (0.0, 2.0 * half),
+      (-0.5, half),
+    ]
+  }
+
+  offsets.map(((x, y)) => Point { x: middle.x + x, y: middle.y + y })
+}
+
+// The ends of the side that two cells of the grid share, if they do, for drawing a border.
+pub fn Grid.side_between(self, a: Cell, b: Cell) -> (Point, Point)? {
+  if not (@has(a) and @has(b) and @share_a_side(a, b)) { return none }
+
+  // The side crosses the line between the centers halfway along, at a right angle.
+  (p, q) = (@center(a), @center(b))
+  (x, y) = ((p.x + q.x) / 2.0, (p.y + q.y) / 2.0)
+  (dx, dy) = ((p.y - q.y) * @side_length() / 2.0, (q.x - p.x) * @side_length() / 2.0)
+  (Point { x: x - dx, y: y - dy }, Point { x: x + dx, y: y + dy })
+}
+
+fn Grid.side_length(self) -> F64 {
+  match @shape {
+    :square => 1.0
+    :hexagonal => 1.0 / F64(3).sqrt()
+  }
+}
+
 internal fn Grid.row_height(self) -> F64 {
   match @shape {
     :square => 1.0

@@ -47,3 +47,22 @@ test "neighbors are exactly the cells whose centers are 1 apart" {
     }
   }
 }
+
+fn is_at(p: Point, q: Point) -> Bool { (p.x - q.x).hypot(p.y - q.y) < 1e-9 }
+
+test "the side between two cells joins the two corners that they share" {
+  grid = Grid.new(each(Shape.all), 3, 4)
+  for a in grid.cells() {
+    for b in grid.cells() {
+      common = grid.corners(a).filter(p => grid.corners(b).any(q => is_at(p, q)))
+      if grid.side_between(a, b) is some((from, to)) {
+        expect common.size == 2
+          and common.any(p => is_at(p, from))
+          and common.any(p => is_at(p, to))
+        expect not is_at(from, to)
+      } else {
+        expect a == b or common.size < 2
+      }
+    }
+  }
+}
