@@ -6,9 +6,9 @@
 
 import ./features { Features, squared_distance }
 import ./grid { Grid }
+import ./models { Models }
 import ./request { Pin }
 import ./seating { Seating }
-import ./training { Models }
 
 // Each bid raises a price by at least the increment. A small one gives a closer match, and a large
 // one a shorter auction. So it starts as a share of the usual gap between one model and the next,
@@ -34,12 +34,14 @@ internal fn seat_items(features: Features, grid: Grid, pins: [Pin], models: Mode
     if seat is none { waiting.push_back(item) }
   }
 
+  vectors = lots.map(cell => models.vector(cell))
+  on_offer = Models.of(vectors, features.width)
   var prices = List.filled(lots.size, 0.0), bids = 0
-  var increment = max(first_increment_share * usual_gap(models, lots), least_increment)
+  var increment = max(first_increment_share * usual_gap(vectors), least_increment)
   while waiting.pop_front() is some(item) {
-    (lot, margin) = best_buy(features.vector(item), models, lots, prices)
-    prices[lot] += margin + increment
-    if seating.seat(item, lots[lot]) is some(outbid) { waiting.push_back(outbid) }
+    best = on_offer.best_match(features.vector(item), prices)
+    prices[best.index] += best.margin + increment
+    if seating.seat(item, lots[best.index]) is some(outbid) { waiting.push_back(outbid) }
     bids += 1
     if bids % features.count == 0 { increment *= increment_growth }
   }
@@ -47,29 +49,10 @@ internal fn seat_items(features: Features, grid: Grid, pins: [Pin], models: Mode
   seating
 }
 
-// The median of the squared distances from each lot's model to the next one's.
-fn usual_gap(models: Models, lots: [Int]) -> F64 {
-  if lots.size < 2 { return 0.0 }
-  var gaps = List.filled_by(
-    lots.size - 1,
-    at => squared_distance(models.vector(lots[at]), models.vector(lots[at + 1])),
-  )
+// The median of the squared distances from each vector to the next.
+fn usual_gap(vectors: [List<F64>]) -> F64 {
+  if vectors.size < 2 { return 0.0 }
+  var gaps = List.filled_by(vectors.size - 1, at => squared_distance(vectors[at], vectors[at + 1]))
   gaps.sort_by(gap => gap)
   gaps[gaps.size / 2]
-}
-
-// Returns the lot that costs the item least, counting its model's distance and its price, and how
-// much more the next best would cost.
-fn best_buy(item: [F64], models: Models, lots: [Int], prices: [F64]) -> (Int, F64) {
-  var best = 0, least = F64.infinity(), second = F64.infinity()
-  for lot, cell in lots {
-    cost = squared_distance(models.vector(cell), item) + prices[lot]
-    if cost < least {
-      (best, least, second) = (lot, cost, least)
-    } else if cost < second {
-      second = cost
-    }
-  }
-
-  (best, second - least)
 }

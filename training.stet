@@ -3,8 +3,9 @@
 
 import random
 
-import ./features { Features, squared_distance }
+import ./features { Features }
 import ./grid { Cell, Grid }
+import ./models { Models }
 import ./request { Pin }
 
 // Pulls start wide and strong, which settles the overall order, and end narrow and gentle, which
@@ -20,18 +21,10 @@ const cutoff = 2.5
 // strangers. So a pinned item gets an extra turn after every few examples.
 const examples_per_pin_turn = 8
 
-// A model vector for each cell, one after another, in the features' scale.
-internal type Models { width: Size, values: List<F64> }
-
-internal fn Models.vector(self, index: Int) -> [F64] { @values[index * @width..][..@width] }
-
 // Shows the map every item once in each round, in a new order each time.
 internal fn train(features: Features, grid: Grid, pins: [Pin], rounds: Int, seed: Int) -> Models {
-  var models = Models {
-    width: features.width,
-    values: List.filled(grid.open.size * features.width, 0.0),
-  }
-
+  var models = Models.new(grid.open.size, features.width)
+  handicaps = handicaps_of(grid)
   var rng = random.new(seed), order = List.filled_by(features.count, item => item)
   pinned_cells = Map.of(pins, pin => (pin.item, pin.cell))
   pinned_items = order.filter(item => pinned_cells.has(item))
@@ -48,11 +41,11 @@ internal fn train(features: Features, grid: Grid, pins: [Pin], rounds: Int, seed
       }
 
       example = features.vector(item)
-      winner = pinned_cells.get(item) else models.best_match(grid, example)
-      models.pull(grid, winner, example, pull)
+      winner = pinned_cells.get(item) else grid.cell_at(models.best_match(example, handicaps).index)
+      pull.apply(edit models, grid, winner, example)
       turn += 1
       if turn % examples_per_pin_turn == 0 and rng.choice(pinned_items) is some(pinned) {
-        models.pull(grid, pinned_cells[pinned], features.vector(pinned), pull)
+        pull.apply(edit models, grid, pinned_cells[pinned], features.vector(pinned))
       }
     }
   }
@@ -60,36 +53,30 @@ internal fn train(features: Features, grid: Grid, pins: [Pin], rounds: Int, seed
   models
 }
 
+// Keeps a blocked cell from being anyone's best match.
+fn handicaps_of(grid: Grid) -> List<F64> {
+  grid.open.map(is_open => if is_open { 0.0 } else { F64.infinity() })
+}
+
 data Pull { strength: F64, radius: F64 }
 
 fn decay(first: F64, last: F64, progress: F64) -> F64 { first * (last / first).pow(progress) }
 
-// The open cell whose model is nearest to the example, or the first of them if there's a tie.
-fn Models.best_match(self, grid: Grid, example: [F64]) -> Cell {
-  var best = -1, least = F64.infinity()
-  for index, is_open in grid.open {
-    distance = squared_distance(@vector(index), example)
-    if distance < least and is_open { (best, least) = (index, distance) }
-  }
-
-  grid.cell_at(best)
-}
-
-fn Models.pull(edit self, grid: Grid, winner: Cell, example: [F64], pull: Pull) {
-  reach = (cutoff * pull.radius).round().to_int() else panic("a radius is at most a grid's width")
+// The bell curve is a curve across times a curve down, so the rows share their weights across. Odd
+// rows may be shifted, so they have their own.
+fn Pull.apply(self, edit models: Models, grid: Grid, winner: Cell, example: [F64]) {
+  reach = (cutoff * @radius).round().to_int() else panic("a radius is at most a grid's width")
+  (left, right) = (max(winner.column - reach, 0), min(winner.column + reach + 1, grid.columns))
   center = grid.center(winner)
+  across = List.filled_by(2, row => List.filled_by(right - left, at => {
+    @bell(grid.center(Cell { column: left + at, row }).x - center.x)
+  }))
+
   for row in max(winner.row - reach, 0)..min(winner.row + reach + 1, grid.rows) {
-    for column in max(winner.column - reach, 0)..min(winner.column + reach + 1, grid.columns) {
-      cell = Cell { column, row }
-      point = grid.center(cell)
-      weight = pull.strength * bell(point.x - center.x, pull.radius)
-        * bell(point.y - center.y, pull.radius)
-      start = grid.index_of(cell) * @width
-      for feature, target in example {
-        @values[start + feature] += weight * (target - @values[start + feature])
-      }
-    }
+    first = Cell { column: left, row }
+    down = @bell(grid.center(first).y - center.y)
+    models.pull_row(grid.index_of(first), across[row % 2], @strength * down, example)
   }
 }
 
-fn bell(offset: F64, radius: F64) -> F64 { (-offset * offset / (2.0 * radius * radius)).exp() }
+fn Pull.bell(self, offset: F64) -> F64 { (-offset * offset / (2.0 * @radius * @radius)).exp() }

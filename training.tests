@@ -27,8 +27,8 @@ test "a pin decides which way the ramp runs" {
 test "a pull moves each cell by a bell curve of its distance from the winner" {
   grid = Grid.new(each(Shape.all), 9, 9)
   winner = Cell { column: each(0, 4), row: each(3, 8) }
-  var models = Models { width: 1, values: List.filled(81, 0.0) }
-  models.pull(grid, winner, [1.0], Pull { strength: 0.5, radius: 0.8 })
+  var models = Models.new(81, 1)
+  Pull { strength: 0.5, radius: 0.8 }.apply(edit models, grid, winner, [1.0])
   for index, cell in grid.cells() {
     (p, q) = (grid.center(cell), grid.center(winner))
     in_reach = (cell.column - winner.column).abs() <= 2 and (cell.row - winner.row).abs() <= 2
@@ -44,6 +44,6 @@ test "a pull moves each cell by a bell curve of its distance from the winner" {
 
 test "a blocked cell is never the best match" {
   grid = Grid.new(:square, 3, 1, blocked: [Cell { column: 1, row: 0 }])
-  models = Models { width: 1, values: [0.0, 0.5, 0.75] }
-  expect models.best_match(grid, [0.5]) == Cell { column: 2, row: 0 }
+  models = Models.of([[0.0], [0.5], [0.75]], 1)
+  expect models.best_match([0.5], handicaps_of(grid)).index == 2
 }

@@ -1,0 +1,101 @@
+// A model vector for each of some cells, in the features' scale.
+//
+// Nearly all of the package's time goes on comparing one item with every model, and on pulling rows
+// of models. So the models are kept in blocks, one in each lane, and a vector instruction works on
+// one feature of a whole block. That's as good for three features as for hundreds.
+
+const lanes = 16
+
+// Each block has `width` strips, one for each feature. The last block may have lanes to spare.
+internal type Models { count: Size, width: Size, strips: List<[F64; lanes]> }
+
+// Every model starts at 0, which is the middle of each feature's range.
+internal fn Models.new(count: Size, width: Size) -> Models {
+  Models { count, width, strips: List.filled(count.ceil_div(lanes) * width, [0.0; lanes]) }
+}
+
+internal fn Models.of(vectors: [List<F64>], width: Size) -> Models {
+  var models = Models.new(vectors.size, width)
+  for index, vector in vectors {
+    for feature, value in vector {
+      models.strips[index / lanes * width + feature][index % lanes] = value
+    }
+  }
+
+  models
+}
+
+internal fn Models.vector(self, index: Int) -> List<F64> {
+  @strips[index / lanes * @width..][..@width].map(strip => strip[index % lanes])
+}
+
+// Moves the models from `start` on toward the example, each by `strength` times its own weight.
+internal simd fn Models.pull_row(
+  edit self,
+  start: Size,
+  weights: [F64],
+  strength: F64,
+  example: [F64],
+) {
+  end = start + weights.size
+  for block in start / lanes..end.ceil_div(lanes) {
+    first = block * lanes
+    var shares = [0.0; lanes]
+    for index in max(first, start)..min(first + lanes, end) {
+      shares[index - first] = weights[index - start]
+    }
+
+    for feature, edit strip in @strips[block * @width..][..@width] {
+      target = example[feature]
+      for lane in 0..lanes {
+        strip[lane] += strength * shares[lane] * (target - strip[lane])
+      }
+    }
+  }
+}
+
+// The model that costs least, and how much more the next best costs.
+internal data Match { index: Int, margin: F64 }
+
+// A model costs its squared distance from the example, plus its handicap. The first wins a tie.
+internal simd fn Models.best_match(self, example: [F64], handicaps: [F64]) -> Match {
+  require @count > 0, handicaps.size == @count, example.size == @width
+
+  var leaders = Leaders {}
+  for block in 0..@count.ceil_div(lanes) {
+    first = block * lanes
+    var distances = [0.0; lanes]
+    for feature, strip in @strips[block * @width..][..@width] {
+      target = example[feature]
+      for lane in 0..lanes {
+        distances[lane] += (strip[lane] - target) * (strip[lane] - target)
+      }
+    }
+
+    // Most blocks have no model that could come first or second, and one test rules them out.
+    if first + lanes <= @count {
+      var contenders = 0
+      for lane in 0..lanes {
+        contenders += Int(distances[lane] + handicaps[first + lane] < leaders.second)
+      }
+
+      if contenders == 0 { continue }
+    }
+
+    for index in first..min(first + lanes, @count) {
+      leaders.offer(index, distances[index - first] + handicaps[index])
+    }
+  }
+
+  Match { index: leaders.best, margin: leaders.second - leaders.least }
+}
+
+type Leaders { best: Int = 0, least: F64 = F64.infinity(), second: F64 = F64.infinity() }
+
+inline fn Leaders.offer(edit self, index: Int, cost: F64) {
+  if cost < @least {
+    (@best, @least, @second) = (index, cost, @least)
+  } else if cost < @second {
+    @second = cost
+  }
+}

@@ -1,0 +1,23 @@
+type Level = Int where 0 <= it <= 9
+data Entry { x: Level, y: Level, handicap: Level }
+
+test "the best match is what a plain search finds" (entries: List<Entry>, x: Level, y: Level) {
+  // The padding moves the entries across the blocks, and into what's left after the last block.
+  all = List.filled(each(2, 15, 16, 40), Entry { x: 9, y: 9, handicap: 9 }) + entries
+  models = Models.of(all.map(entry => [F64(entry.x), F64(entry.y)]), 2)
+  found = models.best_match([F64(x), F64(y)], all.map(entry => F64(entry.handicap)))
+
+  costs = all.map(entry => (entry.x - x).pow(2) + (entry.y - y).pow(2) + entry.handicap)
+  ranked = costs.sorted()
+  expect costs.find(ranked[0]) == found.index and found.margin == F64(ranked[1] - ranked[0])
+}
+
+test "a pull moves only its own row, even one that spans blocks" {
+  var models = Models.new(40, 2)
+  (start, size) = (each(0, 15, 16), each(0, 1, 17, 24))
+  models.pull_row(start, List.filled_by(size, at => F64(at + 1)), 0.5, [1.0, -2.0])
+  for index in 0..40 {
+    share = if start <= index < start + size { F64(index - start + 1) / 2.0 } else { 0.0 }
+    expect models.vector(index) == [share, -2.0 * share]
+  }
+}
