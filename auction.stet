@@ -15,7 +15,7 @@ import ./seating { Seating }
 // and grows after every round of as many bids as there are items. Once it's larger than any
 // distance, a cell that nobody has bid for is always the best buy, so the auction ends.
 const first_increment_share = 0.05
-const increment_growth = 1.15
+const increment_growth = 1.5
 const least_increment = 1e-24
 
 // The request has to have passed `check_request`.
