@@ -35,17 +35,37 @@ pub type Grid {
   pub readonly rows: Size,
   internal readonly open: List<Bool>,
 }
+  claim @open.size == @columns * @rows
 
 // Makes a grid in which every cell is open except those that are blocked.
 pub fn Grid.new(shape: Shape, columns: Int, rows: Int, blocked: [Cell] = []) -> Grid
     fails GridError {
+  // The open cells are just those that are inside the grid and weren't blocked.
+  claim if succeeds {
+    result.shape == shape
+      and result.columns == columns
+      and result.rows == rows
+      and every cell: Cell {
+        result.is_open(cell)
+          == (0 <= cell.column < columns and 0 <= cell.row < rows and not blocked.has(cell))
+      }
+  }
+
   if columns < 0 or rows < 0 { fail GridError.negative_size }
   if max(columns, rows) > max_list_size or i128(columns) * i128(rows) > max_list_size {
     fail GridError.too_many_cells
   }
 
   var open = List.filled(columns * rows, true)
-  for cell in blocked {
+  for done, cell in blocked {
+    invariant open.size == columns * rows
+    invariant every other: Cell {
+      if 0 <= other.column < columns and 0 <= other.row < rows {
+        0 <= other.row * columns + other.column < open.size
+          and open[other.row * columns + other.column] == not blocked[..done].has(other)
+      }
+    }
+
     if not (0 <= cell.column < columns and 0 <= cell.row < rows) {
       fail GridError.blocked_outside(cell)
     }
@@ -147,12 +167,15 @@ fn Grid.shift(self, row: Int) -> Int {
 
 internal fn Grid.index_of(self, cell: Cell) -> Int {
   require @has(cell)
+  claim 0 <= result < @open.size
+  claim result % @columns == cell.column and result / @columns == cell.row
 
   cell.row * @columns + cell.column
 }
 
 internal fn Grid.cell_at(self, index: Int) -> Cell {
   require 0 <= index < @open.size
+  claim @has(result) and result.row * @columns + result.column == index
 
   Cell { column: index % @columns, row: index / @columns }
 }

@@ -49,6 +49,11 @@ pub fn arrange(
   pins: [Pin] = [],
   options: Options = Options {},
 ) -> Gallery fails ArrangeError {
+  // A request is refused exactly when it makes no sense, and then nothing has been trained.
+  claim succeeds == request.makes_sense(items, grid, pins)
+  claim if items.size > grid.capacity() { fails :too_many_items(_, _) }
+  claim if fails { train never called }
+
   check_request(items, grid, pins)
   features = Features.of(items)
   models = train(features, grid, pins, options.rounds, options.seed)

@@ -27,7 +27,26 @@ ArrangeError is Shown {
   }
 }
 
+// The requests that have to be accepted.
+internal spec fn makes_sense(items: [List<F64>], grid: Grid, pins: [Pin]) -> Bool {
+  items.size <= grid.capacity()
+    and (every vector in items {
+      vector.size == items[0].size and vector.all(value => value.is_finite())
+    })
+    and pins_can_hold(items.size, grid, pins)
+}
+
+internal spec fn pins_can_hold(item_count: Int, grid: Grid, pins: [Pin]) -> Bool {
+  (every pin in pins { 0 <= pin.item < item_count and grid.is_open(pin.cell) })
+    and every a in pins {
+      every b in pins { (a.item == b.item) == (a.cell == b.cell) }
+    }
+}
+
 internal fn check_request(items: [List<F64>], grid: Grid, pins: [Pin]) fails ArrangeError {
+  claim succeeds == makes_sense(items, grid, pins)
+  claim if items.size > grid.capacity() { fails :too_many_items(_, _) }
+
   capacity = grid.capacity()
   if items.size > capacity { fail :too_many_items(items.size, capacity) }
   for item, vector in items {
@@ -40,8 +59,18 @@ internal fn check_request(items: [List<F64>], grid: Grid, pins: [Pin]) fails Arr
 
 // A pin that's given twice has only one meaning, so it's accepted.
 fn check_pins(item_count: Int, grid: Grid, pins: [Pin]) fails ArrangeError {
+  claim succeeds == pins_can_hold(item_count, grid, pins)
+
   var by_item = Map<Int, Pin>(), by_cell = Map<Cell, Pin>()
-  for pin in pins {
+  for done, pin in pins {
+    invariant pins_can_hold(item_count, grid, pins[..done])
+    invariant every seen in pins[..done] {
+      by_item.get(seen.item) == seen and by_cell.get(seen.cell) == seen
+    }
+
+    invariant every item, seen in by_item { seen.item == item and pins[..done].has(seen) }
+    invariant every cell, seen in by_cell { seen.cell == cell and pins[..done].has(seen) }
+
     if not 0 <= pin.item < item_count { fail :unknown_item(pin) }
     if not grid.is_open(pin.cell) { fail :cell_not_open(pin) }
     if (by_item.get(pin.item) else by_cell.get(pin.cell)) is some(earlier) and earlier != pin {
