@@ -7,7 +7,7 @@
 import ./features { Features, squared_distance }
 import ./grid { Grid }
 import ./models { Models }
-import ./request { Pin }
+import ./request { Pin, pins_can_hold }
 import ./seating { Seating }
 
 // Each bid raises a price by at least the increment. A small one gives a closer match, and a large
@@ -18,19 +18,26 @@ const first_increment_share = 0.05
 const increment_growth = 1.5
 const least_increment = 1e-24
 
-// The request has to have passed `check_request`.
 internal fn seat_items(features: Features, grid: Grid, pins: [Pin], models: Models) -> Seating {
-  var seating = Seating.new(features.count, grid.open.size)
-  for pin in pins {
-    if seating.seats[pin.item] is none { _ = seating.seat(pin.item, grid.index_of(pin.cell)) }
-  }
+  proved require pins_can_hold(features.count, grid, pins)
+  claim result.is_complete(features.count, grid, pins)
 
+  var seating = seat_pins(features.count, grid, pins)
+  spec pinned = seating
   var lots = List<Int>(), waiting = Deque<Int>()
   for cell, is_open in grid.open {
+    invariant every lot in lots {
+      0 <= lot < grid.open.size and grid.open[lot] and pinned.occupants[lot] is none
+    }
+
     if is_open and seating.occupants[cell] is none { lots.push(cell) }
   }
 
   for item, seat in seating.seats {
+    invariant every other in 0..item {
+      if seating.seats[other] is none { waiting.items().has(other) }
+    }
+
     if seat is none { waiting.push_back(item) }
   }
 
@@ -39,11 +46,42 @@ internal fn seat_items(features: Features, grid: Grid, pins: [Pin], models: Mode
   var prices = List.filled(lots.size, 0.0), bids = 0
   var increment = max(first_increment_share * usual_gap(vectors), least_increment)
   while waiting.pop_front() is some(item) {
+    invariant seating.seats.size == features.count and seating.occupants.size == grid.open.size
+    invariant every other, seat in seating.seats {
+      if seat is some(cell) { grid.open[cell] } else { waiting.items().has(other) }
+    }
+
+    invariant seating.keeps(grid, pins)
+
     best = on_offer.best_match(features.vector(item), prices)
     prices[best.index] += best.margin + increment
     if seating.seat(item, lots[best.index]) is some(outbid) { waiting.push_back(outbid) }
     bids += 1
     if bids % features.count == 0 { increment *= increment_growth }
+  }
+
+  seating
+}
+
+fn seat_pins(item_count: Size, grid: Grid, pins: [Pin]) -> Seating {
+  proved require pins_can_hold(item_count, grid, pins)
+  claim result.seats.size == item_count and result.occupants.size == grid.open.size
+  claim result.keeps(grid, pins)
+  claim every seat in result.seats {
+    if seat is some(cell) { grid.open[cell] }
+  }
+
+  var seating = Seating.new(item_count, grid.open.size)
+  for done, pin in pins {
+    invariant seating.seats.size == item_count and seating.occupants.size == grid.open.size
+    invariant seating.keeps(grid, pins[..done])
+    invariant every item, seat in seating.seats {
+      if seat is some(cell) {
+        grid.open[cell] and pins.has(Pin { item, cell: grid.cell_at(cell) })
+      }
+    }
+
+    if seating.seats[pin.item] is none { _ = seating.seat(pin.item, grid.index_of(pin.cell)) }
   }
 
   seating

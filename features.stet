@@ -18,6 +18,8 @@ internal type Features {
 
 // The items have to be of one length, and their numbers finite.
 internal fn Features.of(items: [List<F64>]) -> Features {
+  claim result.count == items.size
+
   width = items.first()?.size else 0
   var middles = List<F64>(), reach = 0.0
   for feature in 0..width {

@@ -54,6 +54,31 @@ pub fn arrange(
   claim if items.size > grid.capacity() { fails :too_many_items(_, _) }
   claim if fails { train never called }
 
+  // Every item has one open cell, which it shares with no other.
+  claim if succeeds {
+    result.seats.size == items.size
+      and (every cell in result.seats { grid.is_open(cell) })
+      and every i in 0..items.size {
+        every j in 0..i { result.seats[i] != result.seats[j] }
+      }
+  }
+
+  // Pinned items are where they were put.
+  claim if succeeds {
+    every pin in pins { result.seats[pin.item] == pin.cell }
+  }
+
+  // Looking up a cell finds the item that was seated there, and no other.
+  claim if succeeds {
+    every item, cell in result.seats { result.item_at(cell) == item }
+  }
+
+  claim if succeeds {
+    every cell: Cell {
+      if result.item_at(cell) is some(item) { result.seats.get(item) == cell }
+    }
+  }
+
   check_request(items, grid, pins)
   features = Features.of(items)
   models = train(features, grid, pins, options.rounds, options.seed)

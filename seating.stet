@@ -1,9 +1,35 @@
 // Who sits where. Items and cells both go by their indexes here.
 
+import ./grid { Grid }
+import ./request { Pin }
+
 // Only this module can change a seating, and it keeps the two lists in agreement.
 internal type Seating {
   internal readonly seats: List<Int?>,
   internal readonly occupants: List<Int?>,
+}
+  // So an item is in at most one cell, and a cell holds at most one item.
+  claim every item, seat in @seats {
+    if seat is some(cell) { 0 <= cell < @occupants.size and @occupants[cell] == item }
+  }
+  claim every cell, occupant in @occupants {
+    if occupant is some(item) { 0 <= item < @seats.size and @seats[item] == cell }
+  }
+
+// Whether every item has an open cell, and every pinned item has its own.
+internal spec fn Seating.is_complete(self, item_count: Int, grid: Grid, pins: [Pin]) -> Bool {
+  @seats.size == item_count
+    and @occupants.size == grid.open.size
+    and (every seat in @seats { seat is some(cell) and grid.open[cell] })
+    and @keeps(grid, pins)
+}
+
+internal spec fn Seating.keeps(self, grid: Grid, pins: [Pin]) -> Bool {
+  every pin in pins {
+    0 <= pin.item < @seats.size
+      and grid.has(pin.cell)
+      and @seats[pin.item] == grid.index_of(pin.cell)
+  }
 }
 
 // Makes a seating in which nobody has a seat yet.

@@ -14,20 +14,38 @@ internal fn improve(
   pins: [Pin],
   reach: Size,
 ) {
+  proved require seating.is_complete(features.count, grid, pins)
+  claim seating.is_complete(features.count, grid, pins)
+
   neighbors = grid.cells().map(cell => grid.neighbors(cell).map(other => grid.index_of(other)))
 
   // An empty cell takes no part in swaps. It differs from nothing, so the total would be lowest
   // with the items scattered and none of them touching.
   var movable = seating.occupants.map(item => item is not none)
-  for pin in pins { movable[grid.index_of(pin.cell)] = false }
+  for done, pin in pins {
+    invariant movable.size == grid.open.size
+    invariant every cell, can_move in movable {
+      if can_move { grid.open[cell] }
+    }
+
+    invariant every seen in pins[..done] { not movable[grid.index_of(seen.cell)] }
+
+    movable[grid.index_of(pin.cell)] = false
+  }
 
   // What a swap would gain only changes when one of its cells or their neighbors does, so a cell
   // that has tried all its partners is settled until then.
   var settled = List.filled(movable.size, false)
   while settled.has(false) {
+    invariant seating.is_complete(features.count, grid, pins)
+
     for a in 0..movable.size {
+      invariant seating.is_complete(features.count, grid, pins)
+
       if replace(edit settled[a], true) or not movable[a] { continue }
       for b in within_reach(grid, grid.cell_at(a), reach) {
+        invariant seating.is_complete(features.count, grid, pins)
+
         if a != b and movable[b] and swap_if_better(edit seating, features, neighbors, a, b) {
           for changed in [a, b] {
             settled[changed] = false
