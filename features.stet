@@ -46,17 +46,23 @@ internal fn Features.vector(self, item: Int) -> [F64] { @values[item * @width..]
 
 // The straight-line distance between two items, in steps.
 internal fn Features.difference(self, a: Int, b: Int) -> Int {
-  steps_between(@vector(a), @vector(b))
+  claim result == @gap(a, b)
+
+  @measure(min(a, b), max(a, b)) else panic("scaled features lie between -1 and 1")
+}
+
+// The same number, for claims. It's always measured from the lower item, so the order can't matter.
+internal spec fn Features.gap(self, a: Int?, b: Int?) -> Int {
+  if a is some(x) and b is some(y) { @measure(min(x, y), max(x, y)) else 0 } else { 0 }
+}
+
+fn Features.measure(self, a: Int, b: Int) -> Int? {
+  (squared_distance(@vector(a), @vector(b)).sqrt() * steps_per_unit + 0.5).to_int()
 }
 
 // Converts steps to the units that the caller's features are in.
 internal fn Features.in_callers_units(self, steps: Int) -> F64 {
   F64(steps).ldexp(@exponent - step_bits)
-}
-
-internal fn steps_between(a: [F64], b: [F64]) -> Int {
-  steps = squared_distance(a, b).sqrt() * steps_per_unit
-  (steps + 0.5).to_int() else panic("scaled features lie between -1 and 1")
 }
 
 internal inline fn squared_distance(a: [F64], b: [F64]) -> F64 {

@@ -90,12 +90,30 @@ pub fn Grid.cells(self) -> List<Cell> { List.filled_by(@open.size, index => @cel
 
 // The open cells that share a side with this one, in reading order.
 pub fn Grid.neighbors(self, cell: Cell) -> List<Cell> {
-  var found = List<Cell>()
-  if not @has(cell) { return found }
+  if not @has(cell) { return [] }
+  @adjacent(@index_of(cell)).filter(index => @open[index]).map(index => @cell_at(index))
+}
+
+// The indexes of the cells that share a side with this one, blocked or not.
+internal fn Grid.adjacent(self, index: Int) -> List<Int> {
+  claim @are_adjacent_to(index, result)
+
+  cell = @cell_at(index)
+  var found = List<Int>()
   for row in cell.row - 1..cell.row + 2 {
+    invariant is_rising(found)
+    invariant every at: Int { found.has(at) == (@touch(index, at) and at / @columns < row) }
+
     for column in cell.column - 1..cell.column + 2 {
+      invariant is_rising(found)
+      invariant every at: Int {
+        found.has(at)
+          == (@touch(index, at)
+            and (at / @columns < row or (at / @columns == row and at % @columns < column)))
+      }
+
       other = Cell { column, row }
-      if @is_open(other) and @share_a_side(cell, other) { found.push(other) }
+      if @has(other) and @share_a_side(cell, other) { found.push(@index_of(other)) }
     }
   }
 
@@ -178,4 +196,30 @@ internal fn Grid.cell_at(self, index: Int) -> Cell {
   claim @has(result) and result.row * @columns + result.column == index
 
   Cell { column: index % @columns, row: index / @columns }
+}
+
+// Whether the cells with these indexes are side by side, said without the code's half steps.
+internal spec fn Grid.touch(self, a: Int, b: Int) -> Bool {
+  if not (0 <= a < @open.size and 0 <= b < @open.size and @columns > 0) { return false }
+  (upper, lower) = (min(a, b), max(a, b))
+  right = lower % @columns - upper % @columns
+  down = lower / @columns - upper / @columns
+  lean = if upper / @columns % 2 == 1 { 1 } else { -1 }
+  (down == 0 and right == 1)
+    or (down == 1 and (right == 0 or (@shape is :hexagonal and right == lean)))
+}
+
+// Whether a list has every cell that touches this one, once each, and no others.
+internal spec fn Grid.are_adjacent_to(self, index: Int, listed: [Int]) -> Bool {
+  is_rising(listed)
+    and (every other in listed { @touch(index, other) })
+    and every other in 0..@open.size {
+      if @touch(index, other) { listed.has(other) }
+    }
+}
+
+internal spec fn is_rising(indexes: [Int]) -> Bool {
+  every i in 0..indexes.size {
+    every j in 0..i { indexes[j] < indexes[i] }
+  }
 }

@@ -10,7 +10,7 @@ import ./features { Features }
 import ./grid as grids
 import ./request { check_request }
 import ./seating { Seating }
-import ./swaps { improve }
+import ./swaps { Site, improve }
 import ./training { train }
 
 pub type Grid = grids.Grid
@@ -83,7 +83,7 @@ pub fn arrange(
   features = Features.of(items)
   models = train(features, grid, pins, options.rounds, options.seed)
   var seating = seat_items(features, grid, pins, models)
-  improve(edit seating, features, grid, pins, options.swap_reach)
+  improve(edit seating, Site.new(features, grid), pins, options.swap_reach)
   seats = seating.seats.map(seat => grid.cell_at(seat else panic("the auction seats every item")))
   Gallery { grid, seats, borders: ranked_borders(seating, features, grid), seating }
 }

@@ -4,7 +4,8 @@ fn improved(levels: [Int], reach: Size, pinned: [Int] = []) -> List<Int> {
   var seating = Seating.new(levels.size, levels.size)
   for item in 0..levels.size { _ = seating.seat(item, item) }
   pins = pinned.map(item => Pin { item, cell: Cell { column: item, row: 0 } })
-  improve(edit seating, features, Grid.new(:square, levels.size, 1), pins, reach)
+  grid = Grid.new(:square, levels.size, 1)
+  improve(edit seating, Site.new(features, grid), pins, reach)
   seating.occupants.filter_map(item => levels[try item])
 }
 
