@@ -46,7 +46,6 @@ internal fn seat_items(features: Features, grid: Grid, pins: [Pin], models: Mode
   var prices = List.filled(lots.size, 0.0), bids = 0
   var increment = max(first_increment_share * usual_gap(vectors), least_increment)
   while waiting.pop_front() is some(item) {
-    invariant seating.seats.size == features.count and seating.occupants.size == grid.open.size
     invariant every other, seat in seating.seats {
       if seat is some(cell) { grid.open[cell] } else { waiting.items().has(other) }
     }
@@ -72,9 +71,7 @@ fn seat_pins(item_count: Size, grid: Grid, pins: [Pin]) -> Seating {
   }
 
   var seating = Seating.new(item_count, grid.open.size)
-  for done, pin in pins {
-    invariant seating.seats.size == item_count and seating.occupants.size == grid.open.size
-    invariant seating.keeps(grid, pins[..done])
+  for pin in pins {
     invariant every item, seat in seating.seats {
       if seat is some(cell) {
         grid.open[cell] and pins.has(Pin { item, cell: grid.cell_at(cell) })

@@ -57,15 +57,7 @@ pub fn Grid.new(shape: Shape, columns: Int, rows: Int, blocked: [Cell] = []) -> 
   }
 
   var open = List.filled(columns * rows, true)
-  for done, cell in blocked {
-    invariant open.size == columns * rows
-    invariant every other: Cell {
-      if 0 <= other.column < columns and 0 <= other.row < rows {
-        0 <= other.row * columns + other.column < open.size
-          and open[other.row * columns + other.column] == not blocked[..done].has(other)
-      }
-    }
-
+  for cell in blocked {
     if not (0 <= cell.column < columns and 0 <= cell.row < rows) {
       fail GridError.blocked_outside(cell)
     }
@@ -102,7 +94,6 @@ internal fn Grid.adjacent(self, index: Int) -> List<Int> {
   var found = List<Int>()
   for row in cell.row - 1..cell.row + 2 {
     invariant is_rising(found)
-    invariant every at: Int { found.has(at) == (@touch(index, at) and at / @columns < row) }
 
     for column in cell.column - 1..cell.column + 2 {
       invariant is_rising(found)

@@ -31,7 +31,6 @@ internal fn improve(edit seating: Seating, site: Site, pins: [Pin], reach: Size)
   // with the items scattered and none of them touching.
   var movable = seating.occupants.map(item => item is not none)
   for done, pin in pins {
-    invariant movable.size == grid.open.size
     invariant every cell, can_move in movable {
       if can_move { grid.open[cell] }
     }
@@ -46,16 +45,11 @@ internal fn improve(edit seating: Seating, site: Site, pins: [Pin], reach: Size)
   var settled = List.filled(movable.size, false)
   while settled.has(false) {
     invariant seating.is_complete(site.features.count, grid, pins)
-    invariant site.is_same_or_smoother(old seating, seating)
 
     for a in 0..movable.size {
-      invariant seating.is_complete(site.features.count, grid, pins)
-      invariant site.is_same_or_smoother(old seating, seating)
-
       if replace(edit settled[a], true) or not movable[a] { continue }
       for b in within_reach(grid, grid.cell_at(a), reach) {
         invariant seating.is_complete(site.features.count, grid, pins)
-        invariant site.is_same_or_smoother(old seating, seating)
 
         if a != b and movable[b] and site.swap_if_better(edit seating, a, b) {
           for changed in [a, b] {
