@@ -166,3 +166,41 @@ test "a shuffled sheet of points is put back together" {
   gallery = arrange(items, Grid.new(:square, 8, 6), options: Options { seed: each(0..3) })
   expect gallery.borders.size == 82 and gallery.borders.all(border => border.difference == 1.0)
 }
+
+type Finite = F64 where it.is_finite()
+type Finites = List<Finite> where it.size <= 12
+
+test "features of any size can be seated" (values: Finites, shape: Shape) {
+  extremes = [F64.max_value(), F64.min_value(), F64.smallest_normal()].first_items(each(0, 3))
+  items = (values.map(value => F64(value)) + extremes).map(value => List.filled(2, value))
+  gallery = arrange(items, Grid.new(shape, 4, 4), options: Options { rounds: 2 })
+  expect Set.of(gallery.seats).size == items.size
+  expect gallery.borders.all(border => border.difference >= 0.0)
+}
+
+// There are nine items in each of four families, which lie along one line.
+fn families() -> List<List<F64>> {
+  numbers(List.filled_by(36, item => item / 9 * 100 + item % 9))
+}
+
+test "a pinned item's lookalikes gather around it" {
+  grid = Grid.new(each(Shape.all), 6, 6)
+  pin = Pin { item: 4, cell: each(at(1, 1), at(4, 4)) }
+  gallery = arrange(families(), grid, [pin])
+  for cell in grid.neighbors(pin.cell) { expect gallery.item_at(cell) is some(item) and item < 9 }
+}
+
+// The map puts the first and last families in the corners, so this item's family may not follow it.
+test "a pin holds even where it goes against the map's order" {
+  pin = Pin { item: 13, cell: each(at(1, 1), at(4, 4)) }
+  expect arrange(families(), Grid.new(each(Shape.all), 6, 6), [pin]).item_at(pin.cell) == 13
+}
+
+test "rooms that are walled off from each other are all used" {
+  wall = List.filled_by(3, row => at(2, row))
+  gallery = arrange(
+    numbers(List.filled_by(12, item => item % 2 * 50)),
+    Grid.new(each(Shape.all), 5, 3, wall),
+  )
+  expect Set.of(gallery.seats).size == 12 and gallery.total_difference() == 0.0
+}

@@ -18,8 +18,10 @@ const last_radius = 0.6
 const cutoff = 2.5
 
 // One example among thousands would hardly bend the map, and a pinned item would end up among
-// strangers. So a pinned item gets an extra turn after every few examples.
-const examples_per_pin_turn = 8
+// strangers. So the pinned items share some extra turns, whose pull stays wide enough to bring the
+// cells next to them along.
+const examples_per_pin_turn = 2
+const least_pin_radius = 1.0
 
 // Shows the map every item once in each round, in a new order each time.
 internal fn train(features: Features, grid: Grid, pins: [Pin], rounds: Int, seed: Int) -> Models {
@@ -45,7 +47,8 @@ internal fn train(features: Features, grid: Grid, pins: [Pin], rounds: Int, seed
       pull.apply(edit models, grid, winner, example)
       turn += 1
       if turn % examples_per_pin_turn == 0 and rng.choice(pinned_items) is some(pinned) {
-        pull.apply(edit models, grid, pinned_cells[pinned], features.vector(pinned))
+        wide = Pull { ..pull, radius: max(pull.radius, least_pin_radius) }
+        wide.apply(edit models, grid, pinned_cells[pinned], features.vector(pinned))
       }
     }
   }
