@@ -3,7 +3,7 @@
 // lines mark the sharpest borders, and rings mark the pins.
 
 import colors { Color }
-import lookalikes { Cell, Gallery, Grid, Pin, Shape }
+import lookalikes { Cell, Gallery, Grid, Options, Pin, Shape }
 import markup
 import random
 
@@ -30,7 +30,11 @@ fn main() -> u8 {
     Pin { item: 1, cell: Cell { column: columns - 1, row: rows - 1 } },
   ]
 
-  gallery = lookalikes.arrange(swatches.map(features_of), grid, pins)
+  // Each seed folds the colors onto the grid in its own way, so it pays to try a few.
+  items = swatches.map(features_of)
+  tries =
+    [0, 1, 2, 3, 4, 5, 6, 7].map(seed => lookalikes.arrange(items, grid, pins, Options { seed }))
+  gallery = tries.min_by(tried => tried.total_difference()) else panic("there are eight tries")
   Console.print(picture(gallery, swatches, pins).text())
   0
 }
