@@ -72,6 +72,6 @@ These hold for every call that returns. That a call ends, and doesn't panic, is 
 ## What's only tested
 
 - The borders and their total match the seating, and are in order. They're compared with a plain model on generated galleries.
-- When the swaps end, no swap of two unpinned items within reach would lower the total.
+- When the swaps end, no swap of two unpinned items within reach would lower the total by more than rounding.
 - The same request gives the same gallery.
 - Training and seating put similar items together, and the points for drawing fit the grid.

@@ -204,3 +204,22 @@ test "rooms that are walled off from each other are all used" {
   )
   expect Set.of(gallery.seats).size == 12 and gallery.total_difference() == 0.0
 }
+
+test "a swap that only gains by rounding isn't kept" {
+  // A generated test found this one. Square roots that tie don't round to the same total.
+  plans: Plans = [
+    :blocked,
+    :blocked,
+    :loose(1, 4),
+    :blocked,
+    :loose(1, 4),
+    :loose(0, 0),
+    :blocked,
+    :loose(2, 2),
+    :blocked,
+    :blocked,
+    :pinned(3, 0),
+  ]
+  asked = Sketch { shape: :hexagonal, columns: 4, plans, seed: 0 }.request()
+  expect asked.run().seats == asked.with_reach(0).run().seats
+}

@@ -8,6 +8,10 @@ import ./grid { Cell, Grid, is_rising }
 import ./request { Pin }
 import ./seating { Seating }
 
+// A swap's gain comes from up to 24 differences, each rounded to a whole step. A gain of no more
+// than this could be a tie, or even a loss.
+const rounding_margin = 24
+
 // All that stays the same while items change places. Each cell's neighbors are worked out once.
 internal type Site { features: read Features, grid: read Grid, neighbors: List<List<Int>> }
   claim @neighbors.size == @grid.open.size
@@ -86,8 +90,9 @@ fn Site.swap_if_better(self, edit seating: Seating, a: Int, b: Int) -> Bool {
   seating.swap(a, b)
   after = @strain(seating.occupants, a) + @strain(seating.occupants, b)
   proof swap_is_local(self, old seating.occupants, seating.occupants, a, b, @grid.open.size)
-  if after >= before { seating.swap(a, b) }
-  after < before
+  is_better = before - after > rounding_margin
+  if not is_better { seating.swap(a, b) }
+  is_better
 }
 
 // The total difference between the item in a cell and the items around it.
