@@ -48,11 +48,18 @@ pub fn arrange(
   grid: Grid,
   pins: [Pin] = [],
   options: Options = Options {},
-) -> Gallery fails ArrangeError {
+) -> Gallery fails ArrangeError uses nothing {
   // A request is refused exactly when it makes no sense, and then nothing has been trained.
   claim succeeds == request.makes_sense(items, grid, pins)
   claim if items.size > grid.capacity() { fails :too_many_items(_, _) }
   claim if fails { train never called }
+
+  // The error is true of the request. Too many items comes first, then features, then pins.
+  claim if fails error { error.explains(items, grid, pins) }
+
+  // The map is trained as the options say, and swaps reach as far as they say.
+  claim before train(_, _, _, rounds, seed) { rounds == options.rounds and seed == options.seed }
+  claim before improve(_, _, _, reach) { reach == options.swap_reach }
 
   // Every item has one open cell, which it shares with no other.
   claim if succeeds {

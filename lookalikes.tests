@@ -223,3 +223,57 @@ test "a swap that only gains by rounding isn't kept" {
   asked = Sketch { shape: :hexagonal, columns: 4, plans, seed: 0 }.request()
   expect asked.run().seats == asked.with_reach(0).run().seats
 }
+
+fn random_items(count: Int, width: Int, seed: Int) -> List<List<F64>> {
+  var rng = random.new(seed)
+  List.filled_by(count, _ => List.filled_by(width, _ => rng.float()))
+}
+
+test "each seed, and each number of rounds, gives an arrangement of its own" {
+  // On a much smaller grid, two runs may well settle on the same arrangement.
+  (items, grid) = (random_items(100, 3, 1), Grid.new(each(Shape.all), 10, 10))
+  var arrangements = Set<List<Cell>>()
+  for seed in [0, 1, -1, 1 << 32] {
+    for rounds in [1, 2, 20, 21] {
+      arrangements.add(arrange(items, grid, options: Options { seed, rounds }).seats)
+    }
+  }
+
+  expect arrangements.size == 16
+}
+
+test "the options that are left out are those that the README gives" {
+  (items, grid) = (random_items(64, 3, 1), Grid.new(:square, 8, 8))
+  stated = Options { seed: 0, rounds: 20, swap_reach: 3 }
+  expect Options {} == stated
+  expect arrange(items, grid).seats == arrange(items, grid, [], stated).seats
+}
+
+test "equal borders are in reading order, by their first cell and then their second" {
+  // Each item is as far from one as from any other.
+  items = List.filled_by(4, item => List.filled_by(4, axis => F64(Int(axis == item))))
+  gallery = arrange(items, Grid.new(:hexagonal, 2, 2))
+  expect gallery.borders.map(border => (border.a, border.b)) == [
+    (at(0, 0), at(1, 0)),
+    (at(0, 0), at(0, 1)),
+    (at(1, 0), at(0, 1)),
+    (at(1, 0), at(1, 1)),
+    (at(0, 1), at(1, 1)),
+  ]
+}
+
+test "of several faults, too many items is reported first, then features, then pins" {
+  grid = Grid.new(:square, 2, 1)
+  first = Pin { item: 0, cell: at(0, 0) }
+  pins = [
+    first,
+    each(
+      Pin { item: 7, cell: at(1, 0) },
+      Pin { item: 1, cell: at(2, 0) },
+      Pin { item: 1, cell: at(0, 0) },
+    ),
+  ]
+  expect arrange([[0.0], [], [F64.nan()]], grid, pins) fails :too_many_items(3, 2)
+  expect arrange([[0.0], []], grid, pins) fails :uneven_features(1)
+  expect arrange([[0.0], [F64.nan()]], grid, pins) fails :not_finite(1)
+}

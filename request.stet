@@ -29,11 +29,13 @@ ArrangeError is Shown {
 
 // The requests that have to be accepted.
 internal spec fn makes_sense(items: [List<F64>], grid: Grid, pins: [Pin]) -> Bool {
-  items.size <= grid.capacity()
-    and (every vector in items {
-      vector.size == items[0].size and vector.all(value => value.is_finite())
-    })
-    and pins_can_hold(items.size, grid, pins)
+  items.size <= grid.capacity() and can_be_compared(items) and pins_can_hold(items.size, grid, pins)
+}
+
+spec fn can_be_compared(items: [List<F64>]) -> Bool {
+  every vector in items {
+    vector.size == items[0].size and vector.all(value => value.is_finite())
+  }
 }
 
 internal spec fn pins_can_hold(item_count: Int, grid: Grid, pins: [Pin]) -> Bool {
@@ -43,8 +45,27 @@ internal spec fn pins_can_hold(item_count: Int, grid: Grid, pins: [Pin]) -> Bool
     }
 }
 
+// Whether the request has the fault that this error names, and none of a kind that's reported
+// first.
+internal spec fn ArrangeError.explains(self, items: [List<F64>], grid: Grid, pins: [Pin]) -> Bool {
+  fits = items.size <= grid.capacity()
+  items_are_fine = fits and can_be_compared(items)
+  match self {
+    :too_many_items(count, cells) => not fits and count == items.size and cells == grid.capacity()
+    :uneven_features(item) =>
+      fits and items.get(item) is some(vector) and vector.size != items[0].size
+    :not_finite(item) =>
+      fits and items.get(item) is some(vector) and vector.any(value => not value.is_finite())
+    :unknown_item(pin) => items_are_fine and pins.has(pin) and not 0 <= pin.item < items.size
+    :cell_not_open(pin) => items_are_fine and pins.has(pin) and not grid.is_open(pin.cell)
+    :conflicting_pins(a, b) =>
+      items_are_fine and pins.has(a) and pins.has(b) and (a.item == b.item) != (a.cell == b.cell)
+  }
+}
+
 internal fn check_request(items: [List<F64>], grid: Grid, pins: [Pin]) fails ArrangeError {
   claim succeeds == makes_sense(items, grid, pins)
+  claim if fails error { error.explains(items, grid, pins) }
   claim if items.size > grid.capacity() { fails :too_many_items(_, _) }
 
   capacity = grid.capacity()
