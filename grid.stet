@@ -40,6 +40,13 @@ pub type Grid {
 // Makes a grid in which every cell is open except those that are blocked.
 pub fn Grid.new(shape: Shape, columns: Int, rows: Int, blocked: [Cell] = []) -> Grid
     fails GridError {
+  // A grid is refused only if it can't exist, or a blocked cell isn't on it.
+  claim succeeds
+    == (0 <= columns <= max_list_size
+      and 0 <= rows <= max_list_size
+      and columns * rows <= max_list_size
+      and every cell in blocked { 0 <= cell.column < columns and 0 <= cell.row < rows })
+
   // The open cells are just those that are inside the grid and weren't blocked.
   claim if succeeds {
     result.shape == shape
@@ -75,10 +82,24 @@ pub fn Grid.has(self, cell: Cell) -> Bool { 0 <= cell.column < @columns and 0 <=
 pub fn Grid.is_open(self, cell: Cell) -> Bool { @has(cell) and @open[@index_of(cell)] }
 
 // The number of open cells, which is the most items that the grid can seat.
-pub fn Grid.capacity(self) -> Int { @open.count(is_open => is_open) }
+pub fn Grid.capacity(self) -> Int {
+  claim result == @cells().count(cell => @is_open(cell))
+
+  @open.count(is_open => is_open)
+}
 
 // Every cell, blocked or not, in reading order.
-pub fn Grid.cells(self) -> List<Cell> { List.filled_by(@open.size, index => @cell_at(index)) }
+pub fn Grid.cells(self) -> List<Cell> {
+  claim every cell: Cell { result.has(cell) == @has(cell) }
+  claim is_in_reading_order(result)
+
+  cells = List.filled_by(@open.size, index => @cell_at(index))
+  prove every cell: Cell {
+    if @has(cell) { cells[@index_of(cell)] == cell }
+  }
+
+  cells
+}
 
 // The open cells that share a side with this one, in reading order.
 pub fn Grid.neighbors(self, cell: Cell) -> List<Cell> {
@@ -207,6 +228,17 @@ internal spec fn Grid.are_adjacent_to(self, index: Int, listed: [Int]) -> Bool {
     and every other in 0..@open.size {
       if @touch(index, other) { listed.has(other) }
     }
+}
+
+internal spec fn Cell.is_read_before(self, other: Cell) -> Bool {
+  @row < other.row or (@row == other.row and @column < other.column)
+}
+
+// This also means that no cell is listed twice.
+spec fn is_in_reading_order(cells: [Cell]) -> Bool {
+  every i in 0..cells.size {
+    every j in 0..i { cells[j].is_read_before(cells[i]) }
+  }
 }
 
 internal spec fn is_rising(indexes: [Int]) -> Bool {

@@ -66,3 +66,12 @@ test "the side between two cells joins the two corners that they share" {
     }
   }
 }
+
+type Coordinate = Int where 0 <= it <= 4
+
+test "the capacity is the number of cells that weren't blocked" (
+  places: List<(Coordinate, Coordinate)>,
+) {
+  blocked = places.map(((column, row)) => at(column, row))
+  expect Grid.new(each(Shape.all), 7, 5, blocked).capacity() == 35 - Set.of(blocked).size
+}
