@@ -10,7 +10,8 @@ import ./features { Features }
 import ./grid as grids
 import ./request { check_request }
 import ./seating { Seating }
-import ./swaps { Site, improve }
+import ./site { Site }
+import ./swaps { improve }
 import ./training { train }
 
 pub type Grid = grids.Grid

@@ -1,3 +1,5 @@
+import ./features { Features }
+
 // Seats these levels in a row as they're given, and returns the row after swaps.
 fn improved(levels: [Int], reach: Size, pinned: [Int] = []) -> List<Int> {
   features = Features.of(levels.map(level => List.filled(1, F64(level))))
