@@ -13,7 +13,7 @@ internal type Features {
   internal readonly count: Size,
   internal readonly width: Size,
   values: List<F64>,
-  exponent: Int,
+  exponent: Int where -1100 <= it <= 1100,
 }
 
 // The items have to be of one length, and their numbers finite.

@@ -5,7 +5,7 @@ pub module
 import math
 
 import ./auction { seat_items }
-import ./borders { ranked_borders }
+import ./borders { has_every_border, is_ranked, ranked_borders }
 import ./features { Features }
 import ./grid as grids
 import ./request { check_request }
@@ -41,6 +41,9 @@ pub type Gallery {
   pub readonly borders: List<Border>,
   seating: Seating,
 }
+  // No border is listed twice. The largest difference is first, and equal ones are in reading
+  // order.
+  claim is_ranked(@borders)
 
 // Gives every item a cell of its own, near items like it. Each item is a vector of features, such
 // as a color's coordinates, and two items differ by the straight-line distance between theirs.
@@ -67,7 +70,8 @@ pub fn arrange(
 
   // Every item has one open cell, which it shares with no other.
   claim if succeeds {
-    result.seats.size == items.size
+    identical(result.grid, grid)
+      and result.seats.size == items.size
       and (every cell in result.seats { grid.is_open(cell) })
       and every i in 0..items.size {
         every j in 0..i { result.seats[i] != result.seats[j] }
@@ -90,13 +94,17 @@ pub fn arrange(
     }
   }
 
+  // The borders are those of the seating, and none is missing.
+  claim if succeeds { result.has_borders_of(Features.of(items)) }
+
   check_request(items, grid, pins)
   features = Features.of(items)
   models = train(features, grid, pins, options.rounds, options.seed)
   var seating = seat_items(features, grid, pins, models)
-  improve(edit seating, Site.new(features, grid), pins, options.swap_reach)
+  site = Site.new(features, grid)
+  improve(edit seating, site, pins, options.swap_reach)
   seats = seating.seats.map(seat => grid.cell_at(seat else panic("the auction seats every item")))
-  Gallery { grid, seats, borders: ranked_borders(seating, features, grid), seating }
+  Gallery { grid, seats, borders: ranked_borders(seating, site), seating }
 }
 
 // The item in a cell, or none if the cell is empty, blocked or outside the grid.
@@ -107,9 +115,30 @@ pub fn Gallery.item_at(self, cell: Cell) -> Int? {
 // The borders where neighbors differ most, up to `count` of them. Items that are the same have no
 // edge to show between them, so there may be fewer.
 pub fn Gallery.sharpest_borders(self, count: Size) -> List<Border> {
+  claim result.size <= count and is_ranked(result)
+  claim every border in result { border.difference > 0.0 and @borders.has(border) }
+
+  // A border that's left out is no sharper than any that's given.
+  claim every other in @borders {
+    result.has(other) or every border in result { not border.difference < other.difference }
+  }
+
+  // There are as many as were asked for, if the gallery has them. That no difference is NaN is only
+  // tested.
+  claim if every border in @borders { not border.difference.is_nan() } {
+    result.size == count
+      or every border in @borders { result.has(border) == (border.difference > 0.0) }
+  }
+
   @borders.first_items(count).filter(border => border.difference > 0.0)
 }
 
 // The sum of the differences at all the borders, which is what swaps lower. Of two galleries with
 // the same cells filled, the one with the lower total is smoother.
 pub fn Gallery.total_difference(self) -> F64 { math.sum_of(@borders, border => border.difference) }
+
+spec fn Gallery.has_borders_of(self, features: Features) -> Bool {
+  site = Site.new(features, @grid)
+  (every border in @borders { border.is_in(@seating, site) })
+    and has_every_border(@borders, @seating, site, @grid.open.size)
+}
