@@ -1,5 +1,7 @@
 // The borders between neighboring items.
 
+part proofs/borders
+
 import ./grid { Cell }
 import ./seating { Seating }
 import ./site { Site }
@@ -14,6 +16,9 @@ internal fn ranked_borders(seating: Seating, site: Site) -> List<Border> {
   claim every border in result { border.is_in(seating, site) }
   claim has_every_border(result, seating, site, site.grid.open.size)
   claim is_ranked(result)
+  claim result.sum(border => border.steps(seating, site)) == site.total(seating) by {
+    borders_add_up(result, seating, site, site.grid.open.size)
+  }
 
   grid = site.grid
   var borders = List<Border>()
@@ -67,9 +72,15 @@ internal spec fn Border.is_in(self, seating: Seating, site: Site) -> Bool {
   (a, b) = (grid.index_of(@a), grid.index_of(@b))
   a < b
     and grid.touch(a, b)
-    and seating.occupants[a] is some(item)
-    and seating.occupants[b] is some(other)
-    and identical(@difference, site.features.in_callers_units(site.features.gap(item, other)))
+    and seating.occupants[a] is not none
+    and seating.occupants[b] is not none
+    and identical(@difference, site.features.in_callers_units(@steps(seating, site)))
+}
+
+// The difference between the items on either side of this border, in steps.
+internal spec fn Border.steps(self, seating: Seating, site: Site) -> Int {
+  if not (site.grid.has(@a) and site.grid.has(@b)) { return 0 }
+  site.across(seating.occupants, site.grid.index_of(@a), site.grid.index_of(@b))
 }
 
 // Whether the list has each border from one of the first `count` cells to a later cell.

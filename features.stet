@@ -61,7 +61,7 @@ fn Features.measure(self, a: Int, b: Int) -> Int? {
 }
 
 // Converts steps to the units that the caller's features are in.
-internal fn Features.in_callers_units(self, steps: Int) -> F64 {
+internal fn Features.in_callers_units(self, steps: i128) -> F64 {
   F64(steps).ldexp(@exponent - step_bits)
 }
 

@@ -2,8 +2,6 @@
 
 pub module
 
-import math
-
 import ./auction { seat_items }
 import ./borders { has_every_border, is_ranked, ranked_borders }
 import ./features { Features }
@@ -40,6 +38,7 @@ pub type Gallery {
   // Every border between two items, with the largest difference first.
   pub readonly borders: List<Border>,
   seating: Seating,
+  total: F64,
 }
   // No border is listed twice. The largest difference is first, and equal ones are in reading
   // order.
@@ -97,6 +96,13 @@ pub fn arrange(
   // The borders are those of the seating, and none is missing.
   claim if succeeds { result.has_borders_of(Features.of(items)) }
 
+  // The total is the sum over those borders, and is the one that swaps lower.
+  claim if succeeds { result.has_total_of(Features.of(items)) }
+  claim if succeeds {
+    last seat_items returned seated
+      and Site.new(Features.of(items), grid).is_same_or_smoother(seated, result.seating)
+  }
+
   check_request(items, grid, pins)
   features = Features.of(items)
   models = train(features, grid, pins, options.rounds, options.seed)
@@ -104,7 +110,8 @@ pub fn arrange(
   site = Site.new(features, grid)
   improve(edit seating, site, pins, options.swap_reach)
   seats = seating.seats.map(seat => grid.cell_at(seat else panic("the auction seats every item")))
-  Gallery { grid, seats, borders: ranked_borders(seating, site), seating }
+  total = features.in_callers_units(site.total_steps(seating))
+  Gallery { grid, seats, borders: ranked_borders(seating, site), seating, total }
 }
 
 // The item in a cell, or none if the cell is empty, blocked or outside the grid.
@@ -135,10 +142,18 @@ pub fn Gallery.sharpest_borders(self, count: Size) -> List<Border> {
 
 // The sum of the differences at all the borders, which is what swaps lower. Of two galleries with
 // the same cells filled, the one with the lower total is smoother.
-pub fn Gallery.total_difference(self) -> F64 { math.sum_of(@borders, border => border.difference) }
+pub fn Gallery.total_difference(self) -> F64 { @total }
 
 spec fn Gallery.has_borders_of(self, features: Features) -> Bool {
   site = Site.new(features, @grid)
   (every border in @borders { border.is_in(@seating, site) })
     and has_every_border(@borders, @seating, site, @grid.open.size)
+}
+
+spec fn Gallery.has_total_of(self, features: Features) -> Bool {
+  site = Site.new(features, @grid)
+  steps = site.total(@seating)
+  steps == @borders.sum(border => border.steps(@seating, site))
+    and i128.min_value() <= steps <= i128.max_value()
+    and identical(@total_difference(), features.in_callers_units(steps))
 }

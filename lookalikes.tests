@@ -277,3 +277,9 @@ test "of several faults, too many items is reported first, then features, then p
   expect arrange([[0.0], []], grid, pins) fails :uneven_features(1)
   expect arrange([[0.0], [F64.nan()]], grid, pins) fails :not_finite(1)
 }
+
+test "a total that's too large for a float is infinity, even if no border is" {
+  gallery = arrange([[-1e308], [0.0], [1e308]], Grid.new(:square, 3, 1))
+  expect gallery.borders.all(border => border.difference.is_finite())
+  expect gallery.total_difference() == F64.infinity()
+}

@@ -20,14 +20,14 @@ internal fn Site.new(features: Features, grid: Grid) -> Site {
 }
 
 // The total difference between the item in a cell and the items around it.
-internal fn Site.strain(self, occupants: [Int?], cell: Int) -> Int {
+internal fn Site.strain(self, occupants: [Int?], cell: Int) -> i128 {
   proved require occupants.size == @grid.open.size
   claim result == @around(occupants, cell, occupants.size)
 
   neighbors = @neighbors[cell]
   proof listed_is_all(self, occupants, neighbors, cell, occupants.size)
   item = occupants[cell] else return 0
-  var sum = 0
+  var sum: i128 = 0
   for done, neighbor in neighbors {
     invariant sum == neighbors[..done].sum(other => if other < occupants.size {
       @across(occupants, cell, other)
@@ -39,6 +39,22 @@ internal fn Site.strain(self, occupants: [Int?], cell: Int) -> Int {
   }
 
   sum
+}
+
+// The total difference between neighbors, in steps. Each border strains both of its cells.
+internal fn Site.total_steps(self, seating: Seating) -> i128 {
+  proved require seating.occupants.size == @grid.open.size
+  claim result == @total(seating)
+
+  var twice: i128 = 0
+  for cell in 0..@grid.open.size {
+    invariant twice == around_each(self, seating.occupants, cell, @grid.open.size)
+
+    twice += @strain(seating.occupants, cell)
+  }
+
+  proof each_pair_counts_twice(self, seating.occupants, @grid.open.size)
+  twice / 2
 }
 
 // The claims are written in these terms, which look at every pair of cells on the grid, and don't
