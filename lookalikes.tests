@@ -89,13 +89,18 @@ fn plain_borders(asked: Request, seats: [Cell]) -> Map<(Cell, Cell), F64> {
         + if is_hexagonal { F64(a.row % 2 - b.row % 2) / 2.0 } else { 0.0 }
       down = F64(a.row - b.row) * if is_hexagonal { 0.866 } else { 1.0 }
       if (a.row, a.column) < (b.row, b.column) and across.hypot(down) < 1.01 {
-        (p, q) = (asked.items[i], asked.items[j])
-        borders[(a, b)] = (p[0] - q[0]).hypot(p[1] - q[1])
+        borders[(a, b)] = plain_distance(asked.items[i], asked.items[j])
       }
     }
   }
 
   borders
+}
+
+fn plain_distance(p: [F64], q: [F64]) -> F64 {
+  var distance = 0.0
+  for axis, value in p { distance = distance.hypot(value - q[axis]) }
+  distance
 }
 
 fn plain_total(asked: Request, seats: [Cell]) -> F64 {
@@ -282,4 +287,102 @@ test "a total that's too large for a float is infinity, even if no border is" {
   gallery = arrange([[-1e308], [0.0], [1e308]], Grid.new(:square, 3, 1))
   expect gallery.borders.all(border => border.difference.is_finite())
   expect gallery.total_difference() == F64.infinity()
+}
+
+// A larger request, of up to 400 cells and 40 features, in units of any size. It's drawn from a
+// seed, since generated sizes lean toward the small ones that a Sketch already covers.
+fn large_request(seed: Int) -> Request {
+  var rng = random.new(seed)
+  (columns, rows, width) = (1 + rng.below(20), 1 + rng.below(20), rng.below(41))
+  levels = [2, 5, 1_000_000][rng.below(3)]
+  unit = [1e-200, 0.1, 1.0, 1e200][rng.below(4)]
+  offsets = List.filled_by(width, _ => rng.below(2001) - 1000)
+
+  // One cell in this many is blocked, another is empty, and a third is pinned.
+  rarity = [4, 20, 1000][rng.below(3)]
+  var items = List<List<F64>>(), blocked = List<Cell>(), pins = List<Pin>()
+  for index in 0..columns * rows {
+    (cell, kind) = (at(index % columns, index / columns), rng.below(rarity))
+    if kind == 0 { blocked.push(cell) }
+    if kind == 2 { pins.push(Pin { item: items.size, cell }) }
+    if kind >= 2 {
+      items.push(offsets.map(offset => F64(offset + rng.below(levels)) * unit))
+    }
+  }
+
+  grid = Grid.new(Shape.all[rng.below(2)], columns, rows, blocked)
+  Request { items, grid, pins, options: Options { seed, rounds: 1, swap_reach: rng.below(4) } }
+}
+
+// The most that rounding may change a difference by, which is a trillionth of the widest range.
+fn Request.rounding(self) -> F64 {
+  var widest = 0.0
+  for axis in 0..(@items.first()?.size else 0) {
+    values = @items.map(item => item[axis]).sorted_by(value => value)
+    widest = max(widest, values[values.size - 1] - values[0])
+  }
+
+  widest * 1e-12
+}
+
+test "a large gallery's borders and total are those of the plain model" (seed: Int) {
+  set_time_limit(120s)
+  asked = large_request(seed)
+  (gallery, rounding) = (asked.run(), asked.rounding())
+  var expected = plain_borders(asked, gallery.seats), total = 0.0
+  for border in gallery.borders {
+    difference = expected.swap_remove((border.a, border.b)) else F64.nan()
+    expect (border.difference - difference).abs() <= rounding
+    total += difference
+  }
+
+  expect expected.is_empty()
+  expect (gallery.total_difference() - total).abs() <= rounding * F64(gallery.borders.size)
+  expect gallery.borders
+    .map(
+      border => (-border.difference, border.a.row, border.a.column, border.b.row, border.b.column)
+    )
+    .is_sorted()
+}
+
+// How much it would lower the total to swap the items in two cells.
+fn plain_gain(
+  asked: Request,
+  gallery: Gallery,
+  sides: Map<Cell, List<Cell>>,
+  a: Cell,
+  b: Cell,
+) -> F64 {
+  var gain = 0.0
+  for (here, there) in [(a, b), (b, a)] {
+    for beside in sides[here].filter(cell => cell != there) {
+      [leaving, coming, staying] = [here, there, beside].filter_map(cell => gallery.item_at(cell))
+        else panic("the three cells hold items")
+      gain += plain_distance(asked.items[leaving], asked.items[staying])
+      gain -= plain_distance(asked.items[coming], asked.items[staying])
+    }
+  }
+
+  gain
+}
+
+test "a large gallery has no swap left within reach that would lower the total" (seed: Int) {
+  set_time_limit(120s)
+  asked = large_request(seed)
+  (gallery, rounding) = (asked.run(), asked.rounding())
+  var sides = Map.of(gallery.seats, cell => (cell, List<Cell>()))
+  for (a, b), _ in plain_borders(asked, gallery.seats) {
+    sides[a].push(b)
+    sides[b].push(a)
+  }
+
+  loose = gallery.seats.filter(cell => not asked.pins.any(pin => pin.cell == cell))
+  for i, a in loose {
+    for b in loose[..i] {
+      if max((a.column - b.column).abs(), (a.row - b.row).abs()) <= asked.options.swap_reach {
+        // A gain of 24 steps isn't taken, and each of its 24 differences may be off by half a step.
+        expect plain_gain(asked, gallery, sides, a, b) <= 36.0 * rounding
+      }
+    }
+  }
 }
