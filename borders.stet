@@ -2,6 +2,7 @@
 
 part proofs/borders
 
+import ./features { unmeasurable }
 import ./grid { Cell }
 import ./seating { Seating }
 import ./site { Site }
@@ -12,7 +13,8 @@ pub data Border { a: Cell, b: Cell, difference: F64 }
 
 // Every border, with the largest difference first. Equal ones are in reading order.
 internal fn ranked_borders(seating: Seating, site: Site) -> List<Border> {
-  proved require seating.occupants.size == site.grid.open.size
+  proved require site.fits(seating)
+  claim never panics except [unmeasurable]
   claim every border in result { border.is_in(seating, site) }
   claim has_every_border(result, seating, site, site.grid.open.size)
   claim is_ranked(result)

@@ -15,10 +15,13 @@ internal type Features {
   values: List<F64>,
   exponent: Int where -1100 <= it <= 1100,
 }
+  claim @values.size == @count * @width
 
-// The items have to be of one length, and their numbers finite.
+// The items' numbers have to be finite.
 internal fn Features.of(items: [List<F64>]) -> Features {
+  proved require every item in items { item.size == items[0].size }
   claim result.count == items.size
+  claim never panics
 
   width = items.first()?.size else 0
   var middles = List<F64>(), reach = 0.0
@@ -35,29 +38,50 @@ internal fn Features.of(items: [List<F64>]) -> Features {
 
   (_, exponent) = reach.frexp()
   var values = List<F64>()
-  for item in items {
+  for done, item in items {
+    invariant values.size == done * width
+
     for feature, value in item { values.push((value - middles[feature]).ldexp(-exponent)) }
   }
 
   Features { count: items.size, width, values, exponent }
 }
 
-internal fn Features.vector(self, item: Int) -> [F64] { @values[item * @width..][..@width] }
+internal fn Features.vector(self, item: Int) -> [F64] {
+  proved require 0 <= item < @count
+  claim result.size == @width
+  claim never panics
+
+  @values[item * @width..][..@width]
+}
 
 // The straight-line distance between two items, in steps.
 internal fn Features.difference(self, a: Int, b: Int) -> Int {
+  proved require 0 <= a < @count and 0 <= b < @count
   claim result == @gap(a, b)
 
-  @measure(min(a, b), max(a, b)) else panic("scaled features lie between -1 and 1")
+  @measure(min(a, b), max(a, b)) else unmeasurable()
 }
+
+// The one panic that the proofs allow, since they can't follow the floats through their scaling.
+internal fn unmeasurable() -> never { panic("scaled features lie between -1 and 1") }
 
 // The same number, for claims. It's always measured from the lower item, so the order can't matter.
 internal spec fn Features.gap(self, a: Int?, b: Int?) -> Int {
-  if a is some(x) and b is some(y) { @measure(min(x, y), max(x, y)) else 0 } else { 0 }
+  claim result >= 0
+
+  if a is some(x) and b is some(y) and 0 <= x < @count and 0 <= y < @count {
+    @measure(min(x, y), max(x, y)) else 0
+  } else {
+    0
+  }
 }
 
 fn Features.measure(self, a: Int, b: Int) -> Int? {
-  (squared_distance(@vector(a), @vector(b)).sqrt() * steps_per_unit + 0.5).to_int()
+  proved require 0 <= a < @count and 0 <= b < @count
+  claim never panics
+
+  (squared_distance(@vector(a), @vector(b)).sqrt() * steps_per_unit + 0.5).to_int(low: 0)
 }
 
 // Converts steps to the units that the caller's features are in.

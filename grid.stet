@@ -27,6 +27,7 @@ GridError is Shown {
 }
 
 const max_list_size = 1 << 48
+internal const max_neighbors = 6
 
 // Inside the package, a cell goes by its index, which counts along each row in turn.
 pub type Grid {
@@ -115,6 +116,7 @@ internal fn Grid.adjacent(self, index: Int) -> List<Int> {
   var found = List<Int>()
   for row in cell.row - 1..cell.row + 2 {
     invariant is_rising(found)
+    invariant found.size <= 2 * (row - cell.row + 1)
 
     for column in cell.column - 1..cell.column + 2 {
       invariant is_rising(found)
@@ -224,6 +226,7 @@ internal spec fn Grid.touch(self, a: Int, b: Int) -> Bool {
 // Whether a list has every cell that touches this one, once each, and no others.
 internal spec fn Grid.are_adjacent_to(self, index: Int, listed: [Int]) -> Bool {
   is_rising(listed)
+    and listed.size <= max_neighbors
     and (every other in listed { @touch(index, other) })
     and every other in 0..@open.size {
       if @touch(index, other) { listed.has(other) }

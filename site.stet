@@ -2,8 +2,8 @@
 
 part proofs/site
 
-import ./features { Features }
-import ./grid { Grid, is_rising }
+import ./features { Features, unmeasurable }
+import ./grid { Grid, is_rising, max_neighbors }
 import ./seating { Seating }
 
 // All that stays the same while items change places. Each cell's neighbors are worked out once.
@@ -20,10 +20,13 @@ internal fn Site.new(features: Features, grid: Grid) -> Site {
 }
 
 // The total difference between the item in a cell and the items around it.
-internal fn Site.strain(self, occupants: [Int?], cell: Int) -> i128 {
-  proved require occupants.size == @grid.open.size
-  claim result == @around(occupants, cell, occupants.size)
+internal fn Site.strain(self, seating: Seating, cell: Int) -> i128 {
+  proved require @fits(seating) and 0 <= cell < @grid.open.size
+  claim result == @around(seating.occupants, cell, @grid.open.size)
+  claim 0 <= result <= max_neighbors * Int.max_value()
+  claim never panics except [unmeasurable]
 
+  occupants = seating.occupants
   neighbors = @neighbors[cell]
   proof listed_is_all(self, occupants, neighbors, cell, occupants.size)
   item = occupants[cell] else return 0
@@ -35,6 +38,8 @@ internal fn Site.strain(self, occupants: [Int?], cell: Int) -> i128 {
       0
     })
 
+    invariant 0 <= sum <= done * Int.max_value()
+
     if occupants[neighbor] is some(other) { sum += @features.difference(item, other) }
   }
 
@@ -43,18 +48,25 @@ internal fn Site.strain(self, occupants: [Int?], cell: Int) -> i128 {
 
 // The total difference between neighbors, in steps. Each border strains both of its cells.
 internal fn Site.total_steps(self, seating: Seating) -> i128 {
-  proved require seating.occupants.size == @grid.open.size
+  proved require @fits(seating)
   claim result == @total(seating)
+  claim never panics except [unmeasurable]
 
   var twice: i128 = 0
   for cell in 0..@grid.open.size {
     invariant twice == around_each(self, seating.occupants, cell, @grid.open.size)
+    invariant 0 <= twice <= cell * max_neighbors * Int.max_value()
 
-    twice += @strain(seating.occupants, cell)
+    twice += @strain(seating, cell)
   }
 
   proof each_pair_counts_twice(self, seating.occupants, @grid.open.size)
   twice / 2
+}
+
+// Whether this is a seating of the site's items on its grid.
+internal spec fn Site.fits(self, seating: Seating) -> Bool {
+  seating.seats.size == @features.count and seating.occupants.size == @grid.open.size
 }
 
 // The claims are written in these terms, which look at every pair of cells on the grid, and don't
@@ -71,12 +83,16 @@ internal spec fn Site.total(self, seating: Seating) -> Int {
 
 // The same, for just the first `count` cells.
 internal spec fn Site.total_among(self, occupants: [Int?], count: Int) -> Int {
+  claim result >= 0
+
   if count <= 0 { return 0 }
   @total_among(occupants, count - 1) + @around(occupants, count - 1, count - 1)
 }
 
 // The total difference between a cell and its neighbors among the first `count` cells.
 internal spec fn Site.around(self, occupants: [Int?], cell: Int, count: Int) -> Int {
+  claim result >= 0
+
   if count <= 0 { return 0 }
   @around(occupants, cell, count - 1) + @across(occupants, cell, count - 1)
 }

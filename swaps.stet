@@ -3,6 +3,7 @@
 
 part proofs/swaps
 
+import ./features { unmeasurable }
 import ./grid { Cell, Grid }
 import ./request { Pin }
 import ./seating { Seating }
@@ -16,6 +17,8 @@ const rounding_margin = 24
 internal fn improve(edit seating: Seating, site: Site, pins: [Pin], reach: Size) {
   proved require seating.is_complete(site.features.count, site.grid, pins)
   claim seating.is_complete(site.features.count, site.grid, pins)
+  claim never panics except [unmeasurable]
+  claim terminates
 
   // If swaps change anything, they lower the total difference.
   claim site.is_same_or_smoother(old seating, seating)
@@ -41,10 +44,19 @@ internal fn improve(edit seating: Seating, site: Site, pins: [Pin], reach: Size)
   while settled.has(false) {
     invariant seating.is_complete(site.features.count, grid, pins)
 
+    // Each pass either lowers the total, or leaves every cell settled.
+    decreases site.total(seating) + Int(settled.has(false))
+
+    spec total = site.total(seating)
     for a in 0..movable.size {
+      invariant site.total(seating) < total
+        or (site.total(seating) == total and every cell in 0..a { settled[cell] })
+
       if replace(edit settled[a], true) or not movable[a] { continue }
       for b in within_reach(grid, grid.cell_at(a), reach) {
         invariant seating.is_complete(site.features.count, grid, pins)
+        invariant site.total(seating) < total
+          or (site.total(seating) == total and every cell in 0..a + 1 { settled[cell] })
 
         if a != b and movable[b] and swap_if_better(edit seating, site, a, b) {
           for changed in [a, b] {
@@ -58,6 +70,10 @@ internal fn improve(edit seating: Seating, site: Site, pins: [Pin], reach: Size)
 }
 
 fn within_reach(grid: Grid, cell: Cell, reach: Size) -> List<Int> {
+  proved require grid.has(cell)
+  claim every index in result { 0 <= index < grid.open.size }
+  claim never panics
+
   var found = List<Int>()
   for row in max(cell.row - reach, 0)..min(cell.row + reach + 1, grid.rows) {
     for column in max(cell.column - reach, 0)..min(cell.column + reach + 1, grid.columns) {
@@ -72,7 +88,9 @@ fn within_reach(grid: Grid, cell: Cell, reach: Size) -> List<Int> {
 // borders of those cells change, so only they are added up. One that they share is counted twice,
 // but is the same before and after.
 fn swap_if_better(edit seating: Seating, site: Site, a: Int, b: Int) -> Bool {
-  proved require a != b and seating.occupants.size == site.grid.open.size
+  proved require site.fits(seating)
+  proved require a != b and 0 <= a < site.grid.open.size and 0 <= b < site.grid.open.size
+  claim never panics except [unmeasurable]
 
   // A swap that's kept lowers the whole grid's total, and one that isn't leaves no trace.
   claim if result {
@@ -81,9 +99,16 @@ fn swap_if_better(edit seating: Seating, site: Site, a: Int, b: Int) -> Bool {
     identical(seating, old seating)
   }
 
-  before = site.strain(seating.occupants, a) + site.strain(seating.occupants, b)
+  // It's kept whenever it gains more than rounding could explain.
+  spec swapped = (old seating.occupants)
+    .with_item_at(a, old seating.occupants[b])
+    .with_item_at(b, old seating.occupants[a])
+  claim result
+    == (site.total(old seating) - site.total_among(swapped, site.grid.open.size) > rounding_margin)
+
+  before = site.strain(seating, a) + site.strain(seating, b)
   seating.swap(a, b)
-  after = site.strain(seating.occupants, a) + site.strain(seating.occupants, b)
+  after = site.strain(seating, a) + site.strain(seating, b)
   proof swap_is_local(site, old seating.occupants, seating.occupants, a, b, site.grid.open.size)
   is_better = before - after > rounding_margin
   if not is_better { seating.swap(a, b) }
