@@ -20,6 +20,7 @@ const least_increment = 1e-24
 
 internal fn seat_items(features: Features, grid: Grid, pins: [Pin], models: Models) -> Seating {
   proved require pins_can_hold(features.count, grid, pins)
+  proved require models.count == grid.open.size and models.width == features.width
   claim result.is_complete(features.count, grid, pins)
 
   var seating = seat_pins(features.count, grid, pins)
@@ -51,6 +52,7 @@ internal fn seat_items(features: Features, grid: Grid, pins: [Pin], models: Mode
     }
 
     invariant seating.keeps(grid, pins)
+    invariant every other in waiting { 0 <= other < features.count }
 
     best = on_offer.best_match(features.vector(item), prices)
     prices[best.index] += best.margin + increment

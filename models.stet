@@ -7,14 +7,33 @@
 const lanes = 16
 
 // Each block has `width` strips, one for each feature. The last block may have lanes to spare.
-internal type Models { count: Size, width: Size, strips: List<[F64; lanes]> }
+internal type Models {
+  internal readonly count: Size,
+  internal readonly width: Size,
+  strips: List<[F64; lanes]>,
+}
+  claim @strips.size == @count.ceil_div(lanes) * @width
 
 // Every model starts at 0, which is the middle of each feature's range.
 internal fn Models.new(count: Size, width: Size) -> Models {
-  Models { count, width, strips: List.filled(count.ceil_div(lanes) * width, [0.0; lanes]) }
+  claim result.count == count and result.width == width
+  claim never panics
+
+  var strips = List<[F64; lanes]>()
+  for block in 0..count.ceil_div(lanes) {
+    invariant strips.size == block * width
+
+    strips.grow_by(width, [0.0; lanes])
+  }
+
+  Models { count, width, strips }
 }
 
 internal fn Models.of(vectors: [List<F64>], width: Size) -> Models {
+  proved require every vector in vectors { vector.size == width }
+  claim result.count == vectors.size and result.width == width
+  claim never panics
+
   var models = Models.new(vectors.size, width)
   for index, vector in vectors {
     for feature, value in vector {
@@ -26,6 +45,10 @@ internal fn Models.of(vectors: [List<F64>], width: Size) -> Models {
 }
 
 internal fn Models.vector(self, index: Int) -> List<F64> {
+  proved require 0 <= index < @count
+  claim result.size == @width
+  claim never panics
+
   @strips[index / lanes * @width..][..@width].map(strip => strip[index % lanes])
 }
 
@@ -37,6 +60,10 @@ internal simd fn Models.pull_row(
   strength: F64,
   example: [F64],
 ) {
+  proved require start + weights.size <= @count and example.size == @width
+  claim @count == old @count and @width == old @width
+  claim never panics
+
   end = start + weights.size
   for block in start / lanes..end.ceil_div(lanes) {
     first = block * lanes
@@ -60,6 +87,8 @@ internal data Match { index: Int, margin: F64 }
 // A model costs its squared distance from the example, plus its handicap. The first wins a tie.
 internal simd fn Models.best_match(self, example: [F64], handicaps: [F64]) -> Match {
   require @count > 0, handicaps.size == @count, example.size == @width
+  claim 0 <= result.index < @count
+  claim never panics
 
   var leaders = Leaders {}
   for block in 0..@count.ceil_div(lanes) {

@@ -6,7 +6,7 @@ import random
 import ./features { Features }
 import ./grid { Cell, Grid }
 import ./models { Models }
-import ./request { Pin }
+import ./request { Pin, pins_can_hold }
 
 // Pulls start wide and strong, which settles the overall order, and end narrow and gentle, which
 // fits the details. A radius is the standard deviation of the pull's bell curve, in cells.
@@ -25,6 +25,11 @@ const least_pin_radius = 1.0
 
 // Shows the map every item once in each round, in a new order each time.
 internal fn train(features: Features, grid: Grid, pins: [Pin], rounds: Int, seed: Int) -> Models {
+  proved require features.count <= grid.capacity() and pins_can_hold(features.count, grid, pins)
+  claim result.count == grid.open.size and result.width == features.width
+  claim never panics
+  claim terminates
+
   var models = Models.new(grid.open.size, features.width)
   handicaps = handicaps_of(grid)
   var rng = random.new(seed), order = List.filled_by(features.count, item => item)
@@ -32,10 +37,12 @@ internal fn train(features: Features, grid: Grid, pins: [Pin], rounds: Int, seed
   pinned_items = order.filter(item => pinned_cells.has(item))
   first_radius = F64(max(grid.columns, grid.rows)) / 2.0 + last_radius
 
-  var turn = 0
-  for _ in 0..rounds {
+  for round in 0..rounds {
+    invariant every item in order { 0 <= item < features.count }
+
     rng.shuffle(edit order)
-    for item in order {
+    for at, item in order {
+      turn = i128(round) * i128(order.size) + i128(at)
       progress = F64(turn) / (F64(rounds) * F64(order.size))
       pull = Pull {
         strength: decay(first_strength, last_strength, progress),
@@ -45,8 +52,7 @@ internal fn train(features: Features, grid: Grid, pins: [Pin], rounds: Int, seed
       example = features.vector(item)
       winner = pinned_cells.get(item) else grid.cell_at(models.best_match(example, handicaps).index)
       pull.apply(edit models, grid, winner, example)
-      turn += 1
-      if turn % examples_per_pin_turn == 0 and rng.choice(pinned_items) is some(pinned) {
+      if (turn + 1) % examples_per_pin_turn == 0 and rng.choice(pinned_items) is some(pinned) {
         wide = Pull { ..pull, radius: max(pull.radius, least_pin_radius) }
         wide.apply(edit models, grid, pinned_cells[pinned], features.vector(pinned))
       }
@@ -68,7 +74,14 @@ fn decay(first: F64, last: F64, progress: F64) -> F64 { first * (last / first).p
 // The bell curve is a curve across times a curve down, so the rows share their weights across. Odd
 // rows may be shifted, so they have their own.
 fn Pull.apply(self, edit models: Models, grid: Grid, winner: Cell, example: [F64]) {
-  reach = (cutoff * @radius).round().to_int() else panic("a radius is at most a grid's width")
+  proved require grid.has(winner)
+    and models.count == grid.open.size
+    and example.size == models.width
+  claim models.count == old models.count and models.width == old models.width
+  claim never panics
+
+  // A pull that's as wide as the grid already reaches every cell.
+  reach = (cutoff * @radius).round().to_int_clamped(0, max(grid.columns, grid.rows))
   (left, right) = (max(winner.column - reach, 0), min(winner.column + reach + 1, grid.columns))
   center = grid.center(winner)
   across = List.filled_by(2, row => List.filled_by(right - left, at => {

@@ -47,3 +47,10 @@ test "a blocked cell is never the best match" {
   models = Models.of([[0.0], [0.5], [0.75]], 1)
   expect models.best_match([0.5], handicaps_of(grid)).index == 2
 }
+
+test "a pull that's far wider than the grid reaches every cell" {
+  grid = Grid.new(each(Shape.all), each(1, 7), each(1, 4))
+  var models = Models.new(grid.open.size, 1)
+  Pull { strength: 0.5, radius: 1e100 }.apply(edit models, grid, Cell { column: 0, row: 0 }, [1.0])
+  expect levels(models, grid).all(level => level == 0.5)
+}
