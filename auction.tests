@@ -1,3 +1,6 @@
+import random
+
+import ./grid { Cell }
 import ./training { train }
 
 test "a crowd nudges its neighbors along, and nobody is sent to the far end" {
@@ -8,4 +11,35 @@ test "a crowd nudges its neighbors along, and nobody is sent to the far end" {
   seating = seat_items(features, grid, [], train(features, grid, [], 20, each(0..4)))
   row = seating.occupants.filter_map(item => levels[try item])
   expect row == [0, 0, 0, 3, 6, 9, 9] or row == [9, 9, 6, 3, 0, 0, 0]
+}
+
+test "items that the bidding leaves over get the free cells, and nobody else moves" {
+  grid = Grid.new(:square, 6, 1, blocked: [Cell { column: 0, row: 0 }])
+  pins = [Pin { item: 3, cell: Cell { column: 2, row: 0 } }]
+  var seating = seat_pins(4, grid, pins)
+  _ = seating.seat(1, 3)
+  seat_the_rest(edit seating, grid, pins)
+  expect seating.seats == [1, 3, 4, 2]
+}
+
+// The slowest auctions have models that are mostly the same, so that the increment starts at its
+// least, and a crowd that has to be priced out of them.
+test "a price war ends by itself, before the rounds run out" (seed: Int) {
+  var rng = random.new(seed)
+  (count, width) = (4 + rng.below(30), 1 + rng.below(40))
+  (wanted, bidders) = (1 + rng.below(count), 1 + rng.below(count))
+  features = Features.of(
+    List.filled_by(count, item => List.filled(width, if item < bidders { -0.99 } else { 0.99 }))
+  )
+  models = Models.of(
+    List.filled_by(count, cell => List.filled(width, if cell < wanted { -1.0 } else { 1.0 })),
+    width,
+  )
+  seating = hold_auction(features, Grid.new(:square, count, 1), [], models)
+  expect seating.seats.all(seat => seat is not none)
+}
+
+test "the increment passes any distance with a round to spare" {
+  // Each feature adds at most 4 to a squared distance, and a list holds at most 2^48 of them.
+  expect least_increment * increment_growth.powi(most_rounds - 1) > 4.0 * F64(1 << 48)
 }

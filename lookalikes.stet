@@ -4,7 +4,7 @@ pub module
 
 import ./auction { seat_items }
 import ./borders { has_every_border, is_ranked, ranked_borders }
-import ./features { Features }
+import ./features { Features, unmeasurable }
 import ./grid as grids
 import ./request { check_request }
 import ./seating { Seating }
@@ -52,6 +52,10 @@ pub fn arrange(
   pins: [Pin] = [],
   options: Options = Options {},
 ) -> Gallery fails ArrangeError uses nothing {
+  // Every call ends, and can only panic if two items' difference can't be measured.
+  claim terminates
+  claim never panics except [unmeasurable]
+
   // A request is refused exactly when it makes no sense, and then nothing has been trained.
   claim succeeds == request.makes_sense(items, grid, pins)
   claim if items.size > grid.cells().count(cell => grid.is_open(cell)) {
@@ -109,6 +113,7 @@ pub fn arrange(
   var seating = seat_items(features, grid, pins, models)
   site = Site.new(features, grid)
   improve(edit seating, site, pins, options.swap_reach)
+  prove every seat in seating.seats { seat is some(cell) and 0 <= cell < grid.open.size }
   seats = seating.seats.map(seat => grid.cell_at(seat else panic("the auction seats every item")))
   total = features.in_callers_units(site.total_steps(seating))
   Gallery { grid, seats, borders: ranked_borders(seating, site), seating, total }

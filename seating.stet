@@ -18,13 +18,20 @@ internal type Seating {
 
 // Whether every item has an open cell, and every pinned item has its own.
 internal spec fn Seating.is_complete(self, item_count: Int, grid: Grid, pins: [Pin]) -> Bool {
+  @is_partial(item_count, grid, pins) and every seat in @seats { seat is not none }
+}
+
+// The same, except that an item that isn't pinned may have no seat yet.
+internal spec fn Seating.is_partial(self, item_count: Int, grid: Grid, pins: [Pin]) -> Bool {
   @seats.size == item_count
     and @occupants.size == grid.open.size
-    and (every seat in @seats { seat is some(cell) and grid.open[cell] })
+    and (every seat in @seats {
+      if seat is some(cell) { grid.open[cell] }
+    })
     and @keeps(grid, pins)
 }
 
-internal spec fn Seating.keeps(self, grid: Grid, pins: [Pin]) -> Bool {
+spec fn Seating.keeps(self, grid: Grid, pins: [Pin]) -> Bool {
   every pin in pins {
     0 <= pin.item < @seats.size
       and grid.has(pin.cell)

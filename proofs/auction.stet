@@ -1,0 +1,41 @@
+// Why an item that's waiting always has a cell to go to.
+part of auction
+
+// Whether these are different items, and none of them has a seat.
+spec fn are_unseated(items: [Int], seating: Seating) -> Bool {
+  every i, item in items {
+    0 <= item < seating.seats.size
+      and seating.seats[item] is none
+      and every j in 0..i { items[j] != item }
+  }
+}
+
+// If every open cell were taken, that would take all the items, and this one too.
+proof fn there_is_room(seating: Seating, grid: Grid, item: Int) {
+  require seating.occupants.size == grid.open.size, seating.seats.size <= grid.capacity()
+  require 0 <= item < seating.seats.size, seating.seats[item] is none
+  claim any cell in 0..grid.open.size { is_free(seating, grid, cell) }
+
+  open_cells = range_list(0, grid.open.size).filter(cell => grid.open[cell])
+  prove open_cells.size == grid.capacity()
+  prove every cell in open_cells { 0 <= cell < grid.open.size and grid.open[cell] }
+  prove open_cells.all_distinct(cell => cell)
+  if every cell in open_cells { seating.occupants[cell] is not none } {
+    prove every cell in open_cells {
+      0 <= occupant(seating, cell) < seating.seats.size
+        and seating.seats[occupant(seating, cell)] == cell
+    }
+
+    prove open_cells.all_distinct(cell => occupant(seating, cell))
+    pigeonhole_in_range(open_cells, cell => occupant(seating, cell), 0, seating.seats.size)
+  }
+}
+
+// The item in a cell, or -1.
+spec fn occupant(seating: Seating, cell: Int) -> Int {
+  if 0 <= cell < seating.occupants.size and seating.occupants[cell] is some(item) {
+    item
+  } else {
+    -1
+  }
+}
