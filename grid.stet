@@ -1,5 +1,7 @@
 // The grid: which cells there are, which of them are open, and which are neighbors.
 
+must not panic
+
 // Square cells have up to four neighbors, and hexagonal ones up to six. Hexagons have a point at
 // the top, and the odd rows are shifted right by half a cell.
 pub type Shape = square | hexagonal
@@ -104,12 +106,18 @@ pub fn Grid.cells(self) -> List<Cell> {
 
 // The open cells that share a side with this one, in reading order.
 pub fn Grid.neighbors(self, cell: Cell) -> List<Cell> {
+  claim every other: Cell {
+    result.has(other)
+      == (@has(cell) and @is_open(other) and @touch(@index_of(cell), @index_of(other)))
+  }
+
   if not @has(cell) { return [] }
   @adjacent(@index_of(cell)).filter(index => @open[index]).map(index => @cell_at(index))
 }
 
 // The indexes of the cells that share a side with this one, blocked or not.
 internal fn Grid.adjacent(self, index: Int) -> List<Int> {
+  require 0 <= index < @open.size
   claim @are_adjacent_to(index, result)
 
   cell = @cell_at(index)
@@ -184,13 +192,19 @@ internal fn Grid.row_height(self) -> F64 {
 }
 
 fn Grid.share_a_side(self, a: Cell, b: Cell) -> Bool {
+  require @has(a), @has(b)
+
   across = (@half_steps(a) - @half_steps(b)).abs()
   down = (a.row - b.row).abs()
   (down == 0 and across == 2) or (down == 1 and across <= 1)
 }
 
 // How far the cell is to the right of the first one, in halves of a cell.
-internal fn Grid.half_steps(self, cell: Cell) -> Int { 2 * cell.column + @shift(cell.row) }
+fn Grid.half_steps(self, cell: Cell) -> Int {
+  require @has(cell)
+
+  2 * cell.column + @shift(cell.row)
+}
 
 // How far a whole row is shifted to the right, in halves of a cell.
 fn Grid.shift(self, row: Int) -> Int {

@@ -43,6 +43,7 @@ pub type Gallery {
   // No border is listed twice. The largest difference is first, and equal ones are in reading
   // order.
   claim is_ranked(@borders)
+  claim @seating.occupants.size == @grid.open.size
 
 // Gives every item a cell of its own, near items like it. Each item is a vector of features, such
 // as a color's coordinates, and two items differ by the straight-line distance between theirs.
@@ -121,12 +122,15 @@ pub fn arrange(
 
 // The item in a cell, or none if the cell is empty, blocked or outside the grid.
 pub fn Gallery.item_at(self, cell: Cell) -> Int? {
+  claim never panics
+
   if @grid.has(cell) { @seating.occupants[@grid.index_of(cell)] } else { none }
 }
 
 // The borders where neighbors differ most, up to `count` of them. Items that are the same have no
 // edge to show between them, so there may be fewer.
 pub fn Gallery.sharpest_borders(self, count: Size) -> List<Border> {
+  claim never panics
   claim result.size <= count and is_ranked(result)
   claim every border in result { border.difference > 0.0 and @borders.has(border) }
 
