@@ -39,6 +39,11 @@ spec fn Seating.keeps(self, grid: Grid, pins: [Pin]) -> Bool {
   }
 }
 
+internal spec fn Seating.fills_same_cells(self, other: Seating) -> Bool {
+  @occupants.size == other.occupants.size
+    and every cell, item in @occupants { (item is none) == (other.occupants[cell] is none) }
+}
+
 // Makes a seating in which nobody has a seat yet.
 internal fn Seating.new(item_count: Size, cell_count: Size) -> Seating {
   Seating { seats: List.filled(item_count, none), occupants: List.filled(cell_count, none) }

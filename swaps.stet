@@ -23,6 +23,9 @@ internal fn improve(edit seating: Seating, site: Site, pins: [Pin], reach: Size)
   // If swaps change anything, they lower the total difference.
   claim site.is_same_or_smoother(old seating, seating)
 
+  // They only ever exchange two items.
+  claim seating.fills_same_cells(old seating)
+
   grid = site.grid
 
   // An empty cell takes no part in swaps. It differs from nothing, so the total would be lowest
@@ -30,7 +33,7 @@ internal fn improve(edit seating: Seating, site: Site, pins: [Pin], reach: Size)
   var movable = seating.occupants.map(item => item is not none)
   for done, pin in pins {
     invariant every cell, can_move in movable {
-      if can_move { grid.open[cell] }
+      if can_move { grid.open[cell] and seating.occupants[cell] is not none }
     }
 
     invariant every seen in pins[..done] { not movable[grid.index_of(seen.cell)] }
@@ -43,6 +46,7 @@ internal fn improve(edit seating: Seating, site: Site, pins: [Pin], reach: Size)
   var settled = List.filled(movable.size, false)
   while settled.has(false) {
     invariant seating.is_complete(site.features.count, grid, pins)
+    invariant seating.fills_same_cells(old seating)
 
     // Each pass either lowers the total, or leaves every cell settled.
     decreases site.total(seating) + Int(settled.has(false))
@@ -55,6 +59,7 @@ internal fn improve(edit seating: Seating, site: Site, pins: [Pin], reach: Size)
       if replace(edit settled[a], true) or not movable[a] { continue }
       for b in within_reach(grid, grid.cell_at(a), reach) {
         invariant seating.is_complete(site.features.count, grid, pins)
+        invariant seating.fills_same_cells(old seating)
         invariant site.total(seating) < total
           or (site.total(seating) == total and every cell in 0..a + 1 { settled[cell] })
 
