@@ -31,3 +31,10 @@ test "only items within reach are swapped" {
   expect improved([0, 9, 0, 9, 0, 9], 2, pinned: [0, 2, 3, 5]) == [0, 9, 0, 9, 0, 9]
   expect improved([0, 9, 0, 9, 0, 9], 3, pinned: [0, 2, 3, 5]) == [0, 0, 0, 9, 9, 9]
 }
+
+test "a swap is kept as soon as it gains more than rounding could explain" {
+  // The last level makes a step 1 long, so these swaps gain 24 and 26 steps.
+  far = 1 << 40
+  expect improved([0, 24, 12, 36, far], 1, pinned: [0, 3, 4]) == [0, 24, 12, 36, far]
+  expect improved([0, 26, 13, 39, far], 1, pinned: [0, 3, 4]) == [0, 13, 26, 39, far]
+}

@@ -54,3 +54,13 @@ test "a pull that's far wider than the grid reaches every cell" {
   Pull { strength: 0.5, radius: 1e100 }.apply(edit models, grid, Cell { column: 0, row: 0 }, [1.0])
   expect levels(models, grid).all(level => level == 0.5)
 }
+
+test "a pull reaches across a blocked cell" {
+  pull = Pull { strength: 0.5, radius: 1.0 }
+  (whole, parted) =
+    (Grid.new(:square, 3, 1), Grid.new(:square, 3, 1, blocked: [Cell { column: 1, row: 0 }]))
+  var on_whole = Models.new(3, 1), on_parted = Models.new(3, 1)
+  pull.apply(edit on_whole, whole, Cell { column: 0, row: 0 }, [1.0])
+  pull.apply(edit on_parted, parted, Cell { column: 0, row: 0 }, [1.0])
+  expect on_parted.vector(2) == on_whole.vector(2) and on_parted.vector(2)[0] > 0.0
+}
