@@ -96,9 +96,6 @@ fn seat_the_rest(edit seating: Seating, grid: Grid, pins: [Pin]) {
 
   item_count = seating.seats.size
   for item in 0..item_count {
-    invariant seating.is_partial(item_count, grid, pins)
-    invariant every earlier in 0..item { seating.seats[earlier] is not none }
-
     if seating.seats[item] is none {
       proof there_is_room(seating, grid, item)
       _ = seating.seat(item, first_free_cell(seating, grid))

@@ -25,11 +25,6 @@ internal fn ranked_borders(seating: Seating, site: Site) -> List<Border> {
   grid = site.grid
   var borders = List<Border>()
   for a, occupant in seating.occupants {
-    invariant every border in borders {
-      border.is_in(seating, site) and grid.index_of(border.a) < a
-    }
-
-    invariant has_every_border(borders, seating, site, a)
     invariant is_in_reading_order(borders)
 
     item = occupant else continue

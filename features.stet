@@ -38,9 +38,7 @@ internal fn Features.of(items: [List<F64>]) -> Features {
 
   (_, exponent) = reach.frexp()
   var values = List<F64>()
-  for done, item in items {
-    invariant values.size == done * width
-
+  for item in items {
     for feature, value in item { values.push((value - middles[feature]).ldexp(-exponent)) }
   }
 

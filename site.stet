@@ -54,6 +54,7 @@ internal fn Site.total_steps(self, seating: Seating) -> i128 {
 
   var twice: i128 = 0
   for cell in 0..@grid.open.size {
+    // So far, it has the strain of each earlier cell.
     invariant twice == around_each(self, seating.occupants, cell, @grid.open.size)
     invariant 0 <= twice <= cell * max_neighbors * Int.max_value()
 

@@ -60,8 +60,6 @@ internal fn improve(edit seating: Seating, site: Site, pins: [Pin], reach: Size)
       for b in within_reach(grid, grid.cell_at(a), reach) {
         invariant seating.is_complete(site.features.count, grid, pins)
         invariant seating.fills_same_cells(old seating)
-        invariant site.total(seating) < total
-          or (site.total(seating) == total and every cell in 0..a + 1 { settled[cell] })
 
         if a != b and movable[b] and swap_if_better(edit seating, site, a, b) {
           for changed in [a, b] {

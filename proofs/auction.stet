@@ -19,14 +19,7 @@ proof fn there_is_room(seating: Seating, grid: Grid, item: Int) {
   open_cells = range_list(0, grid.open.size).filter(cell => grid.open[cell])
   prove open_cells.size == grid.capacity()
   prove every cell in open_cells { 0 <= cell < grid.open.size and grid.open[cell] }
-  prove open_cells.all_distinct(cell => cell)
   if every cell in open_cells { seating.occupants[cell] is not none } {
-    prove every cell in open_cells {
-      0 <= occupant(seating, cell) < seating.seats.size
-        and seating.seats[occupant(seating, cell)] == cell
-    }
-
-    prove open_cells.all_distinct(cell => occupant(seating, cell))
     pigeonhole_in_range(open_cells, cell => occupant(seating, cell), 0, seating.seats.size)
   }
 }

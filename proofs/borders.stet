@@ -68,10 +68,5 @@ proof fn one_more_pair(borders: [Border], seating: Seating, site: Site, a: Int, 
     )
   } else {
     prove site.across(seating.occupants, a, b) == 0
-    sum_same(
-      borders,
-      border => border.share(seating, site, a + 1, b),
-      border => border.share(seating, site, a, b),
-    )
   }
 }

@@ -51,6 +51,8 @@ proof fn one_more_neighbor(site: Site, occupants: [Int?], cells: Int, next: Int)
 
   if cells > 0 {
     one_more_neighbor(site, occupants, cells - 1, next)
+
+    // A border is the same from either side.
     prove site.across(occupants, cells - 1, next) == site.across(occupants, next, cells - 1)
   }
 }

@@ -34,11 +34,11 @@ proof fn swap_is_local(site: Site, was: [Int?], now: [Int?], a: Int, b: Int, cou
     last = count - 1
     swap_is_local(site, was, now, a, b, last)
     if last != a and last != b { bystander(site, was, now, a, b, last, last) }
+
+    // A border is the same from either side.
     prove site.across(was, last, a) == site.across(was, a, last)
-    prove site.across(was, last, b) == site.across(was, b, last)
-    prove site.across(now, last, a) == site.across(now, a, last)
-    prove site.across(now, last, b) == site.across(now, b, last)
-    prove site.across(now, a, b) == site.across(was, a, b)
-    prove site.across(was, last, last) == 0 and site.across(now, last, last) == 0
+      and site.across(was, last, b) == site.across(was, b, last)
+      and site.across(now, last, a) == site.across(now, a, last)
+      and site.across(now, last, b) == site.across(now, b, last)
   }
 }
