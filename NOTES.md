@@ -10,12 +10,13 @@
 2. A pinned item is in the cell where I put it.
 3. A swap is kept only if it lowers the total difference between neighbors.
 4. Too many items for the grid is an error before any training starts, and a request that makes sense is never refused.
-5. The borders are those of the seating that I was given, with the largest difference first.
+5. The borders are those of the seating that I was given, with the largest difference first, and the total is theirs.
 6. The same items, grid, pins and options give me the same gallery.
+7. A request that makes sense ends, without a panic.
 
 ## Other rules that a user would notice
 - A border needs an item on both sides. Borders with equal differences are in reading order, and `sharpest_borders` leaves out those with no difference.
-- Differences are rounded to about a trillionth of the widest feature's range, both for swaps and in the result, and a swap has to gain more than rounding could explain. A difference that's too large for a float is reported as infinity.
+- Differences are rounded to about a trillionth of the widest feature's range, both for swaps and in the result, and a swap has to gain more than rounding could explain. The total is added up exactly, and then rounded to a float. A difference or a total that's too large for a float is reported as infinity.
 - Pins bend the map, so a pinned item's lookalikes tend to gather around it. A pin that goes against the map's order still holds, but may sit among strangers.
 - A blocked cell parts the items on either side of it, but the map's pull reaches across it.
 - A pin or a blocked cell may be listed twice, and their order doesn't matter. A blocked cell outside the grid is an error.

@@ -62,16 +62,37 @@ Time grows with items × cells × features. These are from bench/main.stet, on o
 
 ## What's proved
 
-These hold for every call that returns. That a call ends, and doesn't panic, is only tested.
+**Every call ends.** `arrange` ends on any input, and there's just one place where it could panic, which is under "What's checked at run time". `Grid.new`, a grid's methods, `item_at` and `sharpest_borders` never panic. The proofs don't cover running out of memory, or say how long a call takes.
 
-- Every item gets exactly one open cell, no two share one, and `item_at` agrees with `seats`. The open cells are those inside the grid that you didn't block.
+**Grids**
+- The open cells are those inside the grid that you didn't block, and `capacity` is how many there are. `cells` lists each cell once, in reading order, and `neighbors` has just the open cells that share a side with yours.
+- A grid is refused only if a size is negative or over 2^48, it has over 2^48 cells, or a blocked cell is outside it.
+
+**Requests**
+- More items than open cells is an error, and no training starts for a request that's refused.
+- `arrange` refuses just the faults listed above, and its error names one that the request has. Too many items comes first, then features, then pins. The errors' wording is only tested.
+- Training is given your `seed` and `rounds`, and the swaps your `swap_reach`. What they do with them is only tested.
+
+**The seating**
+- Every item gets exactly one open cell, no two share one, and `item_at` agrees with `seats`.
 - Every pinned item is in its pin's cell.
-- A swap is kept only if it lowers the total difference over all pairs of neighboring items, and one that isn't kept changes nothing. Measuring the difference between two items is only tested.
-- Too many items is an error, and no training starts for a request that's refused. `arrange` refuses only the faults listed above. Counting the open cells is only tested.
+
+**Swaps, borders and the total.** These proofs take the difference between two items as the package measures it, in whole steps of about a trillionth of the widest feature's range. That this is their straight-line distance, and converting it to your units, are only tested.
+- A swap is kept only if it lowers the total difference over all pairs of neighboring items, and one that isn't kept changes nothing. One that's tried is kept if it gains more than a fixed margin for rounding. The margin's size, and which swaps are tried, are only tested.
+- Swaps leave the empty cells where they were.
+- `borders` has each pair of neighboring items once, with their difference, and nothing else. None follows a smaller one, and equal ones are in reading order.
+- `total_difference` is the sum of those borders' steps, converted once. It's the same total that the swaps lower.
+- `sharpest_borders(n)` gives at most `n` of the borders that have a difference, in order, and leaves out no sharper one. It gives all `n` if there are that many, provided that no difference is NaN, which is only tested.
+
+## What's checked at run time
+
+Each time that two items are measured, the number of steps is checked to fit in an integer, and `arrange` panics if it doesn't. Features are first scaled to lie between -1 and 1, so that should take some 2^44 features to an item. The prover can't follow the scaling, so it's only tested, on generated features and those at the edges of a float's range.
 
 ## What's only tested
 
-- The borders and their total match the seating, and are in order. They're compared with a plain model on generated galleries.
+- Differences are straight-line distances. The borders and the total are compared with a plain model, on generated galleries of up to 400 cells and 40 features.
 - When the swaps end, no swap of two unpinned items within reach would lower the total by more than rounding.
-- The same request gives the same gallery.
+- The auction that seats the items settles by itself. It's proved to end because it stops after 250 rounds, and then any item that's left gets the first free cell. That would make a valid gallery, but a rougher one.
+- The same request gives the same gallery, however its pins are listed. The compiler does check that `arrange` uses no clock, outside randomness or other port.
+- Another seed, or another number of rounds, gives another arrangement of a gallery that's large enough.
 - Training and seating put similar items together, and the points for drawing fit the grid.
