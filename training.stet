@@ -25,7 +25,8 @@ const least_pin_radius = 1.0
 
 // Shows the map every item once in each round, in a new order each time.
 internal fn train(features: Features, grid: Grid, pins: [Pin], rounds: Int, seed: Int) -> Models {
-  proved require features.count <= grid.capacity() and pins_can_hold(features.count, grid, pins)
+  proved require features.count == 0 or grid.open.size > 0
+  proved require pins_can_hold(features.count, grid, pins)
   claim result.count == grid.open.size and result.width == features.width
   claim never panics
   claim terminates
