@@ -75,3 +75,10 @@ test "the capacity is the number of cells that weren't blocked" (
   blocked = places.map(((column, row)) => at(column, row))
   expect Grid.new(each(Shape.all), 7, 5, blocked).capacity() == 35 - Set.of(blocked).size
 }
+
+test "a refused grid says why" {
+  expect "{GridError.negative_size}" == "a grid can't have a negative number of columns or rows"
+  expect "{GridError.too_many_cells}" == "the grid has more cells than a list can hold"
+  expect "{GridError.blocked_outside(at(3, 0))}"
+    == "the blocked cell at column 3, row 0 is outside the grid"
+}
