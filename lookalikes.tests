@@ -386,3 +386,9 @@ test "a large gallery has no swap left within reach that would lower the total" 
     }
   }
 }
+
+test "three kinds of identical items keep apart when there's room" {
+  items = numbers(List.filled_by(384, item => item % 3))
+  gallery = arrange(items, Grid.new(:square, 24, 24), options: Options { seed: each(0..3) })
+  expect gallery.total_difference() == 0.0
+}
