@@ -392,3 +392,19 @@ test "three kinds of identical items keep apart when there's room" {
   gallery = arrange(items, Grid.new(:square, 24, 24), options: Options { seed: each(0..3) })
   expect gallery.total_difference() == 0.0
 }
+
+// A gallery now and then has a rough patch by chance, so this judges a fixed dozen together.
+test "however often items repeat, their neighbors are their own kind when there's room" {
+  set_time_limit(120s)
+  var borders = List<Border>()
+  for seed in 0..12 {
+    var rng = random.new(seed)
+    grid = Grid.new(Shape.all[rng.below(2)], 24 + rng.below(9), 24 + rng.below(9))
+    kinds = random_items(2 + rng.below(5), 1 + rng.below(4), seed)
+    items = List.filled_by(grid.capacity() * 2 / 3, _ => kinds[rng.below(kinds.size)])
+    borders.extend(arrange(items, grid, options: Options { seed }).borders)
+  }
+
+  between_kinds = borders.count(border => border.difference > 0.0)
+  expect between_kinds < borders.size / 500
+}
