@@ -23,6 +23,10 @@ const cutoff = 2.5
 const examples_per_pin_turn = 2
 const least_pin_radius = 1.0
 
+// Identical items make a patch of identical models. If the same cell of it always won, the patch
+// would never grow to hold them all. So each win counts against a cell, by enough to settle a tie.
+const handicap_per_win = 1e-24
+
 // Shows the map every item once in each round, in a new order each time.
 internal fn train(features: Features, grid: Grid, pins: [Pin], rounds: Int, seed: Int) -> Models {
   proved require features.count == 0 or grid.open.size > 0
@@ -32,7 +36,7 @@ internal fn train(features: Features, grid: Grid, pins: [Pin], rounds: Int, seed
   claim terminates
 
   var models = Models.new(grid.open.size, features.width)
-  handicaps = handicaps_of(grid)
+  var handicaps = handicaps_of(grid)
   var rng = random.new(seed), order = List.filled_by(features.count, item => item)
   pinned_cells = Map.of(pins, pin => (pin.item, pin.cell))
   pinned_items = order.filter(item => pinned_cells.has(item))
@@ -52,6 +56,7 @@ internal fn train(features: Features, grid: Grid, pins: [Pin], rounds: Int, seed
 
       example = features.vector(item)
       winner = pinned_cells.get(item) else grid.cell_at(models.best_match(example, handicaps).index)
+      handicaps[grid.index_of(winner)] += handicap_per_win
       pull.apply(edit models, grid, winner, example)
       if (turn + 1) % examples_per_pin_turn == 0 and rng.choice(pinned_items) is some(pinned) {
         wide = Pull { ..pull, radius: max(pull.radius, least_pin_radius) }
