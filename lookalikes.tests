@@ -408,3 +408,18 @@ test "however often items repeat, their neighbors are their own kind when there'
   between_kinds = borders.count(border => border.difference > 0.0)
   expect between_kinds < borders.size / 500
 }
+
+// The mean difference between neighbors, leaving out the borders of item 0.
+fn roughness_of_the_rest(gallery: Gallery) -> F64 {
+  rest = gallery.borders.filter(border => not [border.a, border.b].has(gallery.seats[0]))
+  rest.map(border => border.difference).sum() / F64(rest.size)
+}
+
+test "one odd item, pinned in a corner, doesn't scramble the rest" {
+  var items = random_items(400, 2, 1)
+  grid = Grid.new(each(Shape.all), 20, 20)
+  usual = roughness_of_the_rest(arrange(items, grid))
+  items[0] = List.filled(2, each(3.0, 1000.0))
+  expect roughness_of_the_rest(arrange(items, grid, [Pin { item: 0, cell: at(0, 0) }]))
+    < 1.2 * usual
+}
