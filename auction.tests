@@ -43,3 +43,23 @@ test "the increment passes any distance with a round to spare" {
   // Each feature adds at most 4 to a squared distance, and a list holds at most 2^48 of them.
   expect least_increment * increment_growth.powi(most_rounds - 1) > 4.0 * F64(1 << 48)
 }
+
+// Numbers that rise by 1 at first, and then by steps of very different sizes.
+fn uneven_ramp(edit rng: random.Rng, count: Int) -> List<F64> {
+  var ramp: List<F64> = [0.0, 1.0]
+  while ramp.size < count { ramp.push(ramp[ramp.size - 1] + F64(10).powi(rng.below(5))) }
+  ramp
+}
+
+// With one feature, the seating that's closest to the models is the one that's in their order.
+test "items are seated in the models' order, however unevenly both are spread" (seed: Int) {
+  var rng = random.new(seed)
+  count = 2 + rng.below(40)
+  var levels = uneven_ramp(edit rng, count)
+  rng.shuffle(edit levels)
+  features = Features.of(levels.map(level => List.filled(1, level)))
+  ramp = uneven_ramp(edit rng, count)
+  models = Models.of(ramp.map(level => List.filled(1, level / ramp[count - 1])), 1)
+  seating = seat_items(features, Grid.new(:square, count, 1), [], models)
+  expect seating.occupants.filter_map(item => levels[try item]).is_sorted()
+}

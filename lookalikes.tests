@@ -423,3 +423,16 @@ test "one odd item, pinned in a corner, doesn't scramble the rest" {
   expect roughness_of_the_rest(arrange(items, grid, [Pin { item: 0, cell: at(0, 0) }]))
     < 1.2 * usual
 }
+
+test "an odd item, however far off, leaves the rest about as smooth" (seed: Int) {
+  set_time_limit(120s)
+  var rng = random.new(seed)
+  grid = Grid.new(Shape.all[rng.below(2)], 16 + rng.below(5), 16 + rng.below(5))
+  var items = random_items(grid.capacity() - rng.below(2) * 5, 2, seed)
+  options = Options { seed }
+  usual = roughness_of_the_rest(arrange(items, grid, [], options))
+  far = F64(10).powi(1 + rng.below(5))
+  items[0] = items[0].map(value => (value - 0.5) * far)
+  pins = [Pin { item: 0, cell: at(0, 0) }].first_items(rng.below(2))
+  expect roughness_of_the_rest(arrange(items, grid, pins, options)) < 2.0 * usual
+}
