@@ -54,11 +54,11 @@ Time grows with items × cells × features. These are from bench/main.stet, on o
 
 | Items | Features | Time |
 |-:|-:|-:|
-| 1,024 | 3 | 0.05 s |
-| 1,024 | 128 | 0.7 s |
-| 10,000 | 3 | 4 to 7 s |
-| 10,000 | 64 | 90 s |
-| 40,000 | 3 | 32 s |
+| 1,024 | 3 | 0.15 s |
+| 1,024 | 128 | 1.3 s |
+| 10,000 | 3 | 8 to 14 s |
+| 10,000 | 64 | 2 minutes |
+| 40,000 | 3 | 2 minutes |
 
 ## What's proved
 
@@ -92,7 +92,8 @@ Each time that two items are measured, the number of steps is checked to fit in 
 
 - Differences are straight-line distances. The borders and the total are compared with a plain model, on generated galleries of up to 400 cells and 40 features.
 - When the swaps end, no swap of two unpinned items within reach would lower the total by more than rounding.
-- The auction that seats the items settles by itself. It's proved to end because it stops after 250 rounds, and then any item that's left gets the first free cell. That would make a valid gallery, but a rougher one.
+- The auction that seats the items settles by itself. It's proved to end because it holds at most 21 sales, of at most 1,000 bids for each item. If the last were cut short, the gallery would be valid, but rougher.
 - The same request gives the same gallery, however its pins are listed. The compiler does check that `arrange` uses no clock, outside randomness or other port.
 - Another seed, or another number of rounds, gives another arrangement of a gallery that's large enough.
-- Training and seating put similar items together, and the points for drawing fit the grid.
+- Training and seating put similar items together, even if many are identical or one is far from the rest.
+- The points for drawing fit the grid.

@@ -1,8 +1,8 @@
 // Seats the items, one per cell, each near a model that it resembles.
 //
-// Many items can match the same cell best. Serving them in turn would leave the last ones whatever
-// holes remain, anywhere on the grid. So they bid for cells, as in Bertsekas's auction algorithm,
-// and a crowd spreads outward by nudging its neighbors along.
+// Many items can match the same cell best. Serving them in turn settles which cells are filled, but
+// leaves the last items whatever holes remain, anywhere on the grid. So they then bid for those
+// cells, as in Bertsekas's auction algorithm, and a crowd spreads by nudging its neighbors along.
 
 part proofs/auction
 
@@ -12,108 +12,127 @@ import ./models { Models }
 import ./request { Pin, pins_can_hold }
 import ./seating { Seating }
 
-// Each bid raises a price by at least the increment. A small one gives a closer match, and a large
-// one a shorter auction. So it starts as a share of the usual gap between one model and the next,
-// and grows after every round of as many bids as there are items. Once it's larger than any
-// distance, a cell that nobody has bid for is always the best buy, so the auction ends.
-const first_increment_share = 0.05
-const increment_growth = 1.5
-const least_increment = 1e-24
+// Each bid raises a price by at least the increment. A large one soon prices a crowd out of the
+// cells that it wants, but can't tell close cells apart. So the cells are sold again and again,
+// each time from the prices that they last fetched and with a smaller increment, until that's a
+// small share of the least gap between one model and the next.
+const increment_divisor = 5.0
+const last_increment_share = 0.05
 
-// Even the least increment passes any distance in 222 rounds, however many features a list holds,
-// and one more round seats everyone. That rests on floats that no proof follows, so the bidding
-// stops after this many anyway.
-const most_rounds = 250
+// In any more sales, the increment would be lost in rounding the prices.
+const most_sales = 21
+
+// A round is as many bids as there are cells on offer. A sale usually takes under ten, but in
+// theory could take more rounds than there are cells. So one that drags on is left for the next to
+// finish.
+const most_rounds = 1000
+type Rounds = Int where 0 <= it <= most_rounds
 
 internal fn seat_items(features: Features, grid: Grid, pins: [Pin], models: Models) -> Seating {
   proved require features.count <= grid.capacity() and pins_can_hold(features.count, grid, pins)
   proved require models.count == grid.open.size and models.width == features.width
   claim result.is_complete(features.count, grid, pins)
 
-  var seating = hold_auction(features, grid, pins, models)
-  seat_the_rest(edit seating, grid, pins)
+  var seating = serve_in_turn(features, grid, pins, models)
+  hold_auction(edit seating, features, grid, pins, models)
   seating
 }
 
-fn hold_auction(features: Features, grid: Grid, pins: [Pin], models: Models) -> Seating {
+// Seats the pinned items, and then gives each of the others the best cell that's still free.
+fn serve_in_turn(features: Features, grid: Grid, pins: [Pin], models: Models) -> Seating {
   proved require features.count <= grid.capacity() and pins_can_hold(features.count, grid, pins)
   proved require models.count == grid.open.size and models.width == features.width
-  claim result.is_partial(features.count, grid, pins)
+  claim result.is_complete(features.count, grid, pins)
+  claim never panics
+
+  var seating = seat_pins(features.count, grid, pins)
+  var handicaps = List.filled_by(grid.open.size, cell => {
+    if is_free(seating, grid, cell) { 0.0 } else { F64.infinity() }
+  })
+
+  for item in 0..features.count {
+    invariant seating.is_partial(features.count, grid, pins)
+    invariant every earlier in 0..item { seating.seats[earlier] is not none }
+    invariant handicaps.size == grid.open.size
+    invariant every cell, handicap in handicaps {
+      (handicap < F64.infinity()) == is_free(seating, grid, cell)
+    }
+
+    if seating.seats[item] is none {
+      proof there_is_room(seating, grid, item)
+      cell = models.best_match(features.vector(item), handicaps).index
+      seating.seat(item, cell)
+      handicaps[cell] = F64.infinity()
+    }
+  }
+
+  seating
+}
+
+// The items that aren't pinned bid for each other's cells, which are the lots. An item that's
+// waiting to bid sits in a lot that's unsold, so everyone has a seat throughout.
+fn hold_auction(
+  edit seating: Seating,
+  features: Features,
+  grid: Grid,
+  pins: [Pin],
+  models: Models,
+  rounds: Rounds = most_rounds,
+) {
+  proved require seating.is_complete(features.count, grid, pins)
+  proved require models.count == grid.open.size and models.width == features.width
+  claim seating.is_complete(features.count, grid, pins)
+  claim seating.fills_same_cells(old seating)
   claim never panics
   claim terminates
 
-  var seating = seat_pins(features.count, grid, pins)
-  spec pinned = seating
-  var lots = List<Int>(), waiting = Deque<Int>()
-  for cell in 0..grid.open.size {
-    invariant every lot in lots { 0 <= lot < grid.open.size and is_free(pinned, grid, lot) }
+  movable = seating.movable_cells(grid, pins)
+  var lots = List<Int>()
+  for cell, can_move in movable {
+    invariant every lot in lots { 0 <= lot < grid.open.size and movable[lot] }
 
-    invariant lots.size > 0 or every earlier in 0..cell { not is_free(pinned, grid, earlier) }
-
-    if is_free(seating, grid, cell) { lots.push(cell) }
+    if can_move { lots.push(cell) }
   }
 
-  for item, seat in seating.seats {
-    invariant are_unseated(waiting.items(), seating)
-    invariant every other in waiting { other < item }
-
-    if seat is none { waiting.push_back(item) }
-  }
-
-  prove if waiting.size > 0 { lots.size > 0 } by { there_is_room(pinned, grid, waiting[0]) }
-
+  if lots.size < 2 { return }
   vectors = lots.map(cell => models.vector(cell))
   on_offer = Models.of(vectors, features.width)
-  var prices = List.filled(lots.size, 0.0), round = 0, bids = 0
-  var increment = max(first_increment_share * usual_gap(vectors), least_increment)
-  while round < most_rounds and waiting.pop_front() is some(item) {
-    invariant seating.is_partial(features.count, grid, pins)
-    invariant are_unseated(waiting.items(), seating)
-    invariant lots.size > 0 or waiting.is_empty()
-    invariant bids == 0 or 0 < bids < features.count
-    decreases (most_rounds - round, features.count - bids)
+  fine_enough = last_increment_share * least_gap(vectors)
 
-    best = on_offer.best_match(features.vector(item), prices)
-    prices[best.index] += best.margin + increment
-    prove 0 <= lots[best.index] < grid.open.size
-    if seating.seat(item, lots[best.index]) is some(outbid) { waiting.push_back(outbid) }
-    bids += 1
-    if bids == features.count {
-      (round, bids) = (round + 1, 0)
-      increment *= increment_growth
+  // Each feature adds at most 4 to a squared distance, so this is near the largest there can be.
+  var increment = F64(max(features.width, 1)), prices = List.filled(lots.size, 0.0)
+  for _ in 0..most_sales {
+    invariant seating.is_complete(features.count, grid, pins)
+    invariant seating.fills_same_cells(old seating)
+
+    var sold = List.filled(lots.size, false), waiting = Deque<Int>()
+    for cell in lots {
+      invariant every item in waiting { is_loose(item, features.count, pins) }
+
+      waiting.push_back(seating.occupants[cell] else panic("a lot has an occupant"))
     }
-  }
 
-  seating
-}
+    for _ in 0..rounds * lots.size {
+      invariant seating.is_complete(features.count, grid, pins)
+      invariant seating.fills_same_cells(old seating)
+      invariant every item in waiting { is_loose(item, features.count, pins) }
 
-// Gives each item that has no seat the first cell that's free.
-fn seat_the_rest(edit seating: Seating, grid: Grid, pins: [Pin]) {
-  proved require seating.seats.size <= grid.capacity()
-    and seating.is_partial(seating.seats.size, grid, pins)
-  claim seating.is_complete(old seating.seats.size, grid, pins)
-  claim never panics
+      item = waiting.pop_front() else break
+      best = on_offer.best_match(features.vector(item), prices)
+      prices[best.index] += best.margin + increment
+      cell = lots[best.index]
+      if replace(edit sold[best.index], true) {
+        waiting.push_back(seating.occupants[cell] else panic("a lot has an occupant"))
+      }
 
-  item_count = seating.seats.size
-  for item in 0..item_count {
-    if seating.seats[item] is none {
-      proof there_is_room(seating, grid, item)
-      _ = seating.seat(item, first_free_cell(seating, grid))
+      from = seating.seats[item] else panic("everyone has a seat")
+      prove 0 <= from < grid.open.size and 0 <= cell < grid.open.size
+      seating.swap(from, cell)
     }
+
+    if waiting.is_empty() and increment <= fine_enough { break }
+    increment /= increment_divisor
   }
-}
-
-fn first_free_cell(seating: Seating, grid: Grid) -> Int {
-  proved require seating.occupants.size == grid.open.size
-  proved require any cell in 0..grid.open.size { is_free(seating, grid, cell) }
-  claim 0 <= result < grid.open.size and is_free(seating, grid, result)
-  claim never panics
-
-  for cell in 0..grid.open.size {
-    if is_free(seating, grid, cell) { return cell }
-  }
-
-  panic("there are as many open cells as items")
 }
 
 fn is_free(seating: Seating, grid: Grid, cell: Int) -> Bool {
@@ -133,19 +152,21 @@ fn seat_pins(item_count: Size, grid: Grid, pins: [Pin]) -> Seating {
       }
     }
 
-    if seating.seats[pin.item] is none { _ = seating.seat(pin.item, grid.index_of(pin.cell)) }
+    if seating.seats[pin.item] is none { seating.seat(pin.item, grid.index_of(pin.cell)) }
   }
 
   seating
 }
 
-// The median of the squared distances from each vector to the next.
-fn usual_gap(vectors: [List<F64>]) -> F64 {
+// The least of the squared distances from each vector to the next.
+fn least_gap(vectors: [List<F64>]) -> F64 {
   proved require every vector in vectors { vector.size == vectors[0].size }
   claim never panics
 
-  if vectors.size < 2 { return 0.0 }
-  var gaps = List.filled_by(vectors.size - 1, at => squared_distance(vectors[at], vectors[at + 1]))
-  gaps.sort_by(gap => gap)
-  gaps[gaps.size / 2]
+  var least = F64.infinity()
+  for at in 1..vectors.size {
+    least = min(least, squared_distance(vectors[at - 1], vectors[at]))
+  }
+
+  least
 }

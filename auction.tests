@@ -13,16 +13,15 @@ test "a crowd nudges its neighbors along, and nobody is sent to the far end" {
   expect row == [0, 0, 0, 3, 6, 9, 9] or row == [9, 9, 6, 3, 0, 0, 0]
 }
 
-test "items that the bidding leaves over get the free cells, and nobody else moves" {
+test "served in turn, each item gets the best cell that's open and free" {
   grid = Grid.new(:square, 6, 1, blocked: [Cell { column: 0, row: 0 }])
   pins = [Pin { item: 3, cell: Cell { column: 2, row: 0 } }]
-  var seating = seat_pins(4, grid, pins)
-  _ = seating.seat(1, 3)
-  seat_the_rest(edit seating, grid, pins)
-  expect seating.seats == [1, 3, 4, 2]
+  features = Features.of([[-0.5], [0.5], [-0.5], [0.0]])
+  models = Models.of([[-0.5], [-0.4], [-0.3], [0.0], [0.3], [0.4]], 1)
+  expect serve_in_turn(features, grid, pins, models).seats == [1, 5, 3, 2]
 }
 
-// The slowest auctions have models that are mostly the same, so that the increment starts at its
+// The slowest auctions have models that are mostly the same, so that the increment falls to its
 // least, and a crowd that has to be priced out of them.
 test "a price war ends by itself, before the rounds run out" (seed: Int) {
   var rng = random.new(seed)
@@ -35,13 +34,25 @@ test "a price war ends by itself, before the rounds run out" (seed: Int) {
     List.filled_by(count, cell => List.filled(width, if cell < wanted { -1.0 } else { 1.0 })),
     width,
   )
-  seating = hold_auction(features, Grid.new(:square, count, 1), [], models)
-  expect seating.seats.all(seat => seat is not none)
+  grid = Grid.new(:square, count, 1)
+  var hurried = serve_in_turn(features, grid, [], models)
+  hold_auction(edit hurried, features, grid, [], models, rounds: most_rounds / 10)
+  expect hurried.seats == seat_items(features, grid, [], models).seats
 }
 
-test "the increment passes any distance with a round to spare" {
-  // Each feature adds at most 4 to a squared distance, and a list holds at most 2^48 of them.
-  expect least_increment * increment_growth.powi(most_rounds - 1) > 4.0 * F64(1 << 48)
+test "sales that are cut short leave everyone a seat, in the same cells" {
+  grid = Grid.new(:square, 9, 1)
+  pins = [Pin { item: 6, cell: Cell { column: 4, row: 0 } }]
+  features = Features.of(List.filled_by(7, item => List.filled(1, F64(item % 2))))
+  models = Models.of(List.filled_by(9, cell => List.filled(1, F64(cell) / 9.0)), 1)
+  before = serve_in_turn(features, grid, pins, models)
+  var after = copy before
+  hold_auction(edit after, features, grid, pins, models, rounds: each(0, 1))
+  expect Set.of(after.seats) == Set.of(before.seats) and after.seats[6] == 4
+}
+
+test "the last sale's increment still raises a price that's twice the largest distance" {
+  expect 8.0 + 1.0 / increment_divisor.powi(most_sales - 1) > 8.0
 }
 
 // Numbers that rise by 1 at first, and then by steps of very different sizes.

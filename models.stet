@@ -90,7 +90,12 @@ internal simd fn Models.best_match(self, example: [F64], handicaps: [F64]) -> Ma
   claim 0 <= result.index < @count
   claim never panics
 
-  var leaders = Leaders {}
+  // An infinite handicap rules a model out, so long as there's another to choose.
+  claim if handicaps.any(handicap => handicap < F64.infinity()) {
+    handicaps[result.index] < F64.infinity()
+  }
+
+  var leaders = Leaders { best: handicaps.find_where(handicap => handicap < F64.infinity()) else 0 }
   for block in 0..@count.ceil_div(lanes) {
     first = block * lanes
     var distances = [0.0; lanes]
@@ -119,7 +124,7 @@ internal simd fn Models.best_match(self, example: [F64], handicaps: [F64]) -> Ma
   Match { index: leaders.best, margin: leaders.second - leaders.least }
 }
 
-type Leaders { best: Int = 0, least: F64 = F64.infinity(), second: F64 = F64.infinity() }
+type Leaders { best: Int, least: F64 = F64.infinity(), second: F64 = F64.infinity() }
 
 inline fn Leaders.offer(edit self, index: Int, cost: F64) {
   if cost < @least {

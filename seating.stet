@@ -49,15 +49,38 @@ internal fn Seating.new(item_count: Size, cell_count: Size) -> Seating {
   Seating { seats: List.filled(item_count, none), occupants: List.filled(cell_count, none) }
 }
 
-// Seats an item that has no seat, and returns whoever lost the cell to it.
-internal fn Seating.seat(edit self, item: Int, cell: Int) -> Int? {
-  require @seats[item] is none
+// Gives an empty cell to an item that has no seat.
+internal fn Seating.seat(edit self, item: Int, cell: Int) {
+  require @seats[item] is none, @occupants[cell] is none
 
-  ousted = @occupants[cell]
-  if ousted is some(loser) { @seats[loser] = none }
   @seats[item] = cell
   @occupants[cell] = item
-  ousted
+}
+
+// Says of each cell whether it holds an item that isn't pinned.
+internal fn Seating.movable_cells(self, grid: Grid, pins: [Pin]) -> List<Bool> {
+  proved require @is_complete(@seats.size, grid, pins)
+  claim result.size == @occupants.size
+  claim every cell, can_move in result {
+    can_move
+      == (@occupants[cell] is not none and every pin in pins { grid.index_of(pin.cell) != cell })
+  }
+
+  claim never panics
+
+  var movable = @occupants.map(item => item is not none)
+  for done, pin in pins {
+    invariant movable.size == @occupants.size
+    invariant every cell, can_move in movable {
+      can_move
+        == (@occupants[cell] is not none
+          and every seen in pins[..done] { grid.index_of(seen.cell) != cell })
+    }
+
+    movable[grid.index_of(pin.cell)] = false
+  }
+
+  movable
 }
 
 // Has the items in two cells change places.

@@ -30,16 +30,7 @@ internal fn improve(edit seating: Seating, site: Site, pins: [Pin], reach: Size)
 
   // An empty cell takes no part in swaps. It differs from nothing, so the total would be lowest
   // with the items scattered and none of them touching.
-  var movable = seating.occupants.map(item => item is not none)
-  for done, pin in pins {
-    invariant every cell, can_move in movable {
-      if can_move { grid.open[cell] and seating.occupants[cell] is not none }
-    }
-
-    invariant every seen in pins[..done] { not movable[grid.index_of(seen.cell)] }
-
-    movable[grid.index_of(pin.cell)] = false
-  }
+  movable = seating.movable_cells(grid, pins)
 
   // What a swap would gain only changes when one of its cells or their neighbors does, so a cell
   // that has tried all its partners is settled until then.

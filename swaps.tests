@@ -4,7 +4,7 @@ import ./features { Features }
 fn improved(levels: [Int], reach: Size, pinned: [Int] = []) -> List<Int> {
   features = Features.of(levels.map(level => List.filled(1, F64(level))))
   var seating = Seating.new(levels.size, levels.size)
-  for item in 0..levels.size { _ = seating.seat(item, item) }
+  for item in 0..levels.size { seating.seat(item, item) }
   pins = pinned.map(item => Pin { item, cell: Cell { column: item, row: 0 } })
   grid = Grid.new(:square, levels.size, 1)
   improve(edit seating, Site.new(features, grid), pins, reach)

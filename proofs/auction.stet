@@ -1,13 +1,9 @@
-// Why an item that's waiting always has a cell to go to.
+// Who may bid, and why an item that has no seat always has a cell to go to.
 part of auction
 
-// Whether these are different items, and none of them has a seat.
-spec fn are_unseated(items: [Int], seating: Seating) -> Bool {
-  every i, item in items {
-    0 <= item < seating.seats.size
-      and seating.seats[item] is none
-      and every j in 0..i { items[j] != item }
-  }
+// Whether this is one of the items, and isn't pinned.
+spec fn is_loose(item: Int, item_count: Int, pins: [Pin]) -> Bool {
+  0 <= item < item_count and every pin in pins { pin.item != item }
 }
 
 // If every open cell were taken, that would take all the items, and this one too.
