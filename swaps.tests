@@ -38,3 +38,19 @@ test "a swap is kept as soon as it gains more than rounding could explain" {
   expect improved([0, 24, 12, 36, far], 1, pinned: [0, 3, 4]) == [0, 24, 12, 36, far]
   expect improved([0, 26, 13, 39, far], 1, pinned: [0, 3, 4]) == [0, 13, 26, 39, far]
 }
+
+// Seats four items in a row, with the ends pinned, and says whether the middle two change places.
+// Each item has one level in all of its features.
+fn middle_is_swapped(levels: [F64; 4], width: Size) -> Bool {
+  features = Features.of(levels.map(level => List.filled(width, level)))
+  var seating = Seating.new(4, 4)
+  for item in 0..4 { seating.seat(item, item) }
+  pins = [0, 3].map(item => Pin { item, cell: Cell { column: item, row: 0 } })
+  grid = Grid.new(:square, 4, 1)
+  improve(edit seating, Site.new(features, grid), pins, 1)
+  seating.seats[1] != 1
+}
+
+test "a swap that gains nothing isn't kept, even with a feature for each pixel of a large icon" {
+  expect not middle_is_swapped([0.0, 0.9, 0.7, 0.1], 512 * 512)
+}
