@@ -1,3 +1,5 @@
+import random
+
 import ./features { Features }
 
 // Seats these levels in a row as they're given, and returns the row after swaps.
@@ -53,4 +55,17 @@ fn middle_is_swapped(levels: [F64; 4], width: Size) -> Bool {
 
 test "a swap that gains nothing isn't kept, even with a feature for each pixel of a large icon" {
   expect not middle_is_swapped([0.0, 0.9, 0.7, 0.1], 512 * 512)
+}
+
+test "at any number of features, a tie isn't swapped and a small real gain is" {
+  set_time_limit(120s)
+  width = 1 << each(0, 4, 8, 12, 16, 18, 19)
+  var rng = random.new(each(0..8))
+  (left, right) = (rng.float() * 0.1, rng.float() * 0.1)
+  (a, b) = (0.5 + rng.float() * 0.4, 0.5 + rng.float() * 0.4)
+
+  // With both ends below both of the middle items, either order has exactly the same total.
+  expect not middle_is_swapped([left, a, b, right], width)
+  expect not middle_is_swapped([left, b, a, right], width)
+  expect middle_is_swapped([left, a + 1e-9, a, 1.0], width)
 }
