@@ -78,7 +78,7 @@ Time grows with items × cells × features. These are from bench/main.stet, on o
 - Every pinned item is in its pin's cell.
 
 **Swaps, borders and the total.** These proofs take the difference between two items as the package measures it, in whole steps of about a trillionth of the widest feature's range. That this is their straight-line distance, and converting it to your units, are only tested.
-- A swap is kept only if it lowers the total difference over all pairs of neighboring items, and one that isn't kept changes nothing. One that's tried is kept if it gains more than a fixed margin for rounding. The margin's size, and which swaps are tried, are only tested.
+- A swap is kept only if it lowers the total difference over all pairs of neighboring items, and one that isn't kept changes nothing. One that's tried is kept if it gains more than a margin for rounding. That the margin is large enough, and which swaps are tried, are only tested.
 - Swaps leave the empty cells where they were.
 - `borders` has each pair of neighboring items once, with their difference, and nothing else. None follows a smaller one, and equal ones are in reading order.
 - `total_difference` is the sum of those borders' steps, converted once. It's the same total that the swaps lower.

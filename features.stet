@@ -12,6 +12,8 @@ const steps_per_unit = F64(1 << step_bits)
 internal type Features {
   internal readonly count: Size,
   internal readonly width: Size,
+  // A difference is within this many steps of the true distance.
+  internal readonly error: i128 where 1 <= it <= 1 << 80,
   values: List<F64>,
   exponent: Int where -1100 <= it <= 1100,
 }
@@ -42,7 +44,17 @@ internal fn Features.of(items: [List<F64>]) -> Features {
     for feature, value in item { values.push((value - middles[feature]).ldexp(-exponent)) }
   }
 
-  Features { count: items.size, width, values, exponent }
+  Features { count: items.size, width, error: error_in_steps(width), values, exponent }
+}
+
+// One step covers rounding to a whole number. Each float operation adds at most a part in 2^53 of a
+// distance, which is at most 2^41 steps times the root of the width. `math` adds up the squares in
+// 32 running sums, and there are under 16 other roundings. Up to 2,000 features, that's still one
+// step.
+fn error_in_steps(width: Size) -> i128 {
+  claim 1 <= result <= 1 << 80
+
+  1 + i128(width.isqrt() + 1) * i128(width / 32 + 16) / 4096
 }
 
 internal fn Features.vector(self, item: Int) -> [F64] {

@@ -4,14 +4,10 @@
 part proofs/swaps
 
 import ./features { unmeasurable }
-import ./grid { Cell, Grid }
+import ./grid { Cell, Grid, max_neighbors }
 import ./request { Pin }
 import ./seating { Seating }
 import ./site { Site }
-
-// A swap's gain comes from up to 24 differences, each rounded to a whole step. A gain of no more
-// than this could be a tie, or even a loss.
-const rounding_margin = 24
 
 // Two items are within reach if they're at most `reach` columns and `reach` rows apart.
 internal fn improve(edit seating: Seating, site: Site, pins: [Pin], reach: Size) {
@@ -98,13 +94,18 @@ fn swap_if_better(edit seating: Seating, site: Site, a: Int, b: Int) -> Bool {
     .with_item_at(a, old seating.occupants[b])
     .with_item_at(b, old seating.occupants[a])
   claim result
-    == (site.total(old seating) - site.total_among(swapped, site.grid.open.size) > rounding_margin)
+    == (site.total(old seating) - site.total_among(swapped, site.grid.open.size)
+      > rounding_margin(site))
 
   before = site.strain(seating, a) + site.strain(seating, b)
   seating.swap(a, b)
   after = site.strain(seating, a) + site.strain(seating, b)
   proof swap_is_local(site, old seating.occupants, seating.occupants, a, b, site.grid.open.size)
-  is_better = before - after > rounding_margin
+  is_better = before - after > rounding_margin(site)
   if not is_better { seating.swap(a, b) }
   is_better
 }
+
+// A swap's gain comes from the borders of two cells, before and after. A gain of no more than their
+// errors could be a tie, or even a loss.
+fn rounding_margin(site: Site) -> i128 { 4 * max_neighbors * site.features.error }
