@@ -65,8 +65,8 @@ Time grows with items × cells × features. These are from bench/main.stet, on o
 **Every call ends.** `arrange` ends on any input, and there's just one place where it could panic, which is under "What's checked at run time". `Grid.new`, a grid's methods, `item_at` and `sharpest_borders` never panic. The proofs don't cover running out of memory, or say how long a call takes.
 
 **Grids**
-- The open cells are those inside the grid that you didn't block, and `capacity` is how many there are. `cells` lists each cell once, in reading order, and `neighbors` has just the open cells that share a side with yours.
-- A grid is refused only if a size is negative or over 2^48, it has over 2^48 cells, or a blocked cell is outside it.
+- The open cells are those inside the grid that you didn't block, and `capacity` is how many there are. `cells` lists each cell once, in reading order, and `neighbors` does the same for the open cells that share a side with yours.
+- A grid is refused only if a size is negative or over 2^48, it has over 2^48 cells, or a blocked cell is outside it. Its error names one of those faults that it has.
 
 **Requests**
 - More items than open cells is an error, and no training starts for a request that's refused.

@@ -50,6 +50,17 @@ pub fn Grid.new(shape: Shape, columns: Int, rows: Int, blocked: [Cell] = []) -> 
       and columns * rows <= max_list_size
       and every cell in blocked { 0 <= cell.column < columns and 0 <= cell.row < rows })
 
+  // The error is true of the request.
+  claim if fails error {
+    match error {
+      :negative_size => columns < 0 or rows < 0
+      :too_many_cells =>
+        max(max(columns, rows), columns * rows) > max_list_size and min(columns, rows) >= 0
+      :blocked_outside(cell) =>
+        blocked.has(cell) and not (0 <= cell.column < columns and 0 <= cell.row < rows)
+    }
+  }
+
   // The open cells are just those that are inside the grid and weren't blocked.
   claim if succeeds {
     result.shape == shape
@@ -110,6 +121,8 @@ pub fn Grid.neighbors(self, cell: Cell) -> List<Cell> {
     result.has(other)
       == (@has(cell) and @is_open(other) and @touch(@index_of(cell), @index_of(other)))
   }
+
+  claim is_in_reading_order(result)
 
   if not @has(cell) { return [] }
   @adjacent(@index_of(cell)).filter(index => @open[index]).map(index => @cell_at(index))
