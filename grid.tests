@@ -82,3 +82,28 @@ test "a refused grid says why" {
   expect "{GridError.blocked_outside(at(3, 0))}"
     == "the blocked cell at column 3, row 0 is outside the grid"
 }
+
+test "the first cell's center is the origin, and y grows downward" {
+  (square, hexagonal) = (Grid.new(:square, 3, 3), Grid.new(:hexagonal, 3, 3))
+  expect [square, hexagonal].all(grid => grid.center(at(0, 0)) == Point { x: 0.0, y: 0.0 })
+  expect square.center(at(2, 1)) == Point { x: 2.0, y: 1.0 }
+  expect is_at(hexagonal.center(at(2, 1)), Point { x: 2.5, y: F64(3).sqrt() / 2.0 })
+}
+
+test "a cell's corners go clockwise around its center" {
+  grid = Grid.new(each(Shape.all), 3, 3)
+  cell = at(1, each(0, 1))
+  middle = grid.center(cell)
+  rays = grid.corners(cell).map(corner => (corner.x - middle.x, corner.y - middle.y))
+  expect rays.size == if grid.shape is :square { 4 } else { 6 }
+  for i, (x, y) in rays {
+    (next_x, next_y) = rays[(i + 1) % rays.size]
+    expect x * next_y - y * next_x > 0.0  // This turn is clockwise, since y grows downward.
+  }
+}
+
+test "a blocked cell has sides to draw, and a cell outside the grid has none" {
+  grid = Grid.new(each(Shape.all), 2, 1, blocked: [at(1, 0)])
+  expect grid.side_between(at(0, 0), at(1, 0)) is not none
+  expect grid.side_between(at(0, 0), at(-1, 0)) is none
+}
