@@ -71,15 +71,15 @@ Time grows with items × cells × features. These are from bench/main.stet, on o
 **Requests**
 - More items than open cells is an error, and no training starts for a request that's refused.
 - `arrange` refuses just the faults listed above, and its error names one that the request has. Too many items comes first, then features, then pins. The errors' wording is only tested.
-- Training is given your `seed` and `rounds`, and the swaps your `swap_reach`. What they do with them is only tested.
+- Training is given your `seed` and `rounds`. What it does with them is only tested.
 
 **The seating**
 - Every item gets exactly one open cell, no two share one, and `item_at` agrees with `seats`.
 - Every pinned item is in its pin's cell.
 
 **Swaps, borders and the total.** These proofs take the difference between two items as the package measures it, in whole steps of about a trillionth of the widest feature's range. That this is their straight-line distance, and converting it to your units, are only tested.
-- A swap is kept only if it lowers the total difference over all pairs of neighboring items, and one that isn't kept changes nothing. One that's tried is kept if it gains more than a margin for rounding. That the margin is large enough, and which swaps are tried, are only tested.
-- Swaps leave the empty cells where they were.
+- A swap is kept only if it lowers the total difference over all pairs of neighboring items, and one that isn't kept changes nothing. One that's tried is kept if it gains more than a margin for rounding. That the margin is large enough, and that no useful swap goes untried, are only tested.
+- Swaps leave the empty cells where they were, and none is tried beyond your `swap_reach`.
 - `borders` has each pair of neighboring items once, with their difference, and nothing else. None follows a smaller one, and equal ones are in reading order.
 - `total_difference` is the sum of those borders' steps, converted once. It's the same total that the swaps lower.
 - `sharpest_borders(n)` gives at most `n` of the borders that have a difference, in order, and leaves out no sharper one. It gives all `n` if there are that many, provided that no difference is NaN, which is only tested.

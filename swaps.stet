@@ -19,8 +19,11 @@ internal fn improve(edit seating: Seating, site: Site, pins: [Pin], reach: Size)
   // If swaps change anything, they lower the total difference.
   claim site.is_same_or_smoother(old seating, seating)
 
-  // They only ever exchange two items.
+  // They only ever exchange two items, which are within reach of each other.
   claim seating.fills_same_cells(old seating)
+  claim before swap_if_better(_, _, a, b) {
+    is_near(site.grid.cell_at(a), site.grid.cell_at(b), reach)
+  }
 
   grid = site.grid
 
@@ -61,17 +64,36 @@ internal fn improve(edit seating: Seating, site: Site, pins: [Pin], reach: Size)
 
 fn within_reach(grid: Grid, cell: Cell, reach: Size) -> List<Int> {
   proved require grid.has(cell)
-  claim every index in result { 0 <= index < grid.open.size }
+  claim every index in result {
+    0 <= index < grid.open.size and is_near(grid.cell_at(index), cell, reach)
+  }
+
+  claim every other: Cell {
+    if grid.has(other) and is_near(other, cell, reach) { result.has(grid.index_of(other)) }
+  }
+
   claim never panics
 
   var found = List<Int>()
   for row in max(cell.row - reach, 0)..min(cell.row + reach + 1, grid.rows) {
     for column in max(cell.column - reach, 0)..min(cell.column + reach + 1, grid.columns) {
+      invariant every other: Cell {
+        if grid.has(other)
+            and is_near(other, cell, reach)
+            and other.is_read_before(Cell { column, row }) {
+          found.has(grid.index_of(other))
+        }
+      }
+
       found.push(grid.index_of(Cell { column, row }))
     }
   }
 
   found
+}
+
+spec fn is_near(a: Cell, b: Cell, reach: Int) -> Bool {
+  (a.column - b.column).abs() <= reach and (a.row - b.row).abs() <= reach
 }
 
 // Swaps the items in two cells, and keeps the swap only if it lowers the total difference. Only the
