@@ -64,3 +64,9 @@ test "a pull reaches across a blocked cell" {
   pull.apply(edit on_parted, parted, Cell { column: 0, row: 0 }, [1.0])
   expect on_parted.vector(2) == on_whole.vector(2) and on_parted.vector(2)[0] > 0.0
 }
+
+test "the open cells learn the whole ramp, though most of the row is blocked" {
+  grid = Grid.new(:square, 24, 1, List.filled_by(16, at => Cell { column: 8 + at, row: 0 }))
+  found = levels(train(ramp(24), grid, [], 20, each(0..4)), grid)
+  expect (found[0] - found[7]).abs() > 1.0  // The whole ramp is 23/16 long.
+}
