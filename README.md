@@ -37,11 +37,13 @@ Two items differ by the straight-line distance between their lists, so scale eac
 | `arrange(items, grid, pins, options)` | A `Gallery`. It fails if there are more items than open cells, if features aren't finite or the lists differ in length, or if a pin can't hold. |
 | `gallery.seats[item]`, `gallery.item_at(cell)` | The seating, in either direction. An item is its position in your list. |
 | `gallery.borders`, `gallery.sharpest_borders(n)` | Each pair of neighboring items with their difference, largest first, or up to `n` of the largest. |
-| `gallery.total_difference()` | The sum over all the borders. Lower is smoother. |
+| `gallery.total_difference()` | The sum over all the borders. With the same cells filled, lower is smoother. |
 | `grid.center(cell)`, `grid.corners(cell)`, `grid.side_between(a, b)` | Where to draw a cell or a border. Neighbors' centers are 1 apart. |
 | `grid.capacity()`, `grid.cells()`, `grid.is_open(cell)`, `grid.neighbors(cell)` | What the grid has. |
 
-`Options` has a `seed` (0), the `rounds` of training (20), and `swap_reach` (3), which is how many columns and rows apart two swapped items may be. The result is a good arrangement and seldom the best possible, so it can pay to try a few seeds. Spare cells end up as gaps among the items. For a gallery with no gaps, block the cells that you don't need.
+`Options` has a `seed` (0), the `rounds` of training (20), and `swap_reach` (3), which is how many columns and rows apart two swapped items may be. The result is a good arrangement and seldom the best possible, so it can pay to try a few seeds. Spare cells end up as gaps among the items, and with many to spare, few items touch at all. Each seed leaves other gaps, so a lower total may then only mean fewer borders. For a gallery with no gaps, block the cells that you don't need.
+
+`rounds` has to be at least 1, and `swap_reach` and the `n` of `sharpest_borders` from 0 to 2^56. Their types say so, and any other number panics where you pass it.
 
 The demo draws a picker of 300 colors, with its sharpest borders:
 
@@ -62,7 +64,7 @@ Time grows with items × cells × features. These are from bench/main.stet, on o
 
 ## What's proved
 
-**Every call ends.** `arrange` ends on any input, and there's just one place where it could panic, which is under "What's checked at run time". `Grid.new`, a grid's methods, `item_at` and `sharpest_borders` never panic. The proofs don't cover running out of memory, or say how long a call takes.
+**Every call ends.** `arrange` ends on any input, and there's just one place where it could panic, which is under "What's checked at run time". `Grid.new`, a grid's methods, `item_at` and `sharpest_borders` never panic on arguments that fit their types. The proofs don't cover running out of memory, or say how long a call takes.
 
 **Grids**
 - The open cells are those inside the grid that you didn't block, and `capacity` is how many there are. `cells` lists each cell once, in reading order, and `neighbors` does the same for the open cells that share a side with yours.
