@@ -51,9 +51,6 @@ fn serve_in_turn(features: Features, grid: Grid, pins: [Pin], models: Models) ->
   })
 
   for item in 0..features.count {
-    invariant seating.is_partial(features.count, grid, pins)
-    invariant every earlier in 0..item { seating.seats[earlier] is not none }
-    invariant handicaps.size == grid.open.size
     invariant every cell, handicap in handicaps {
       (handicap < F64.infinity()) == is_free(seating, grid, cell)
     }

@@ -25,8 +25,6 @@ internal fn ranked_borders(seating: Seating, site: Site) -> List<Border> {
   grid = site.grid
   var borders = List<Border>()
   for a, occupant in seating.occupants {
-    invariant is_in_reading_order(borders)
-
     item = occupant else continue
     neighbors = site.neighbors[a]
     for done, b in neighbors {

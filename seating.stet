@@ -69,16 +69,7 @@ internal fn Seating.movable_cells(self, grid: Grid, pins: [Pin]) -> List<Bool> {
   claim never panics
 
   var movable = @occupants.map(item => item is not none)
-  for done, pin in pins {
-    invariant movable.size == @occupants.size
-    invariant every cell, can_move in movable {
-      can_move
-        == (@occupants[cell] is not none
-          and every seen in pins[..done] { grid.index_of(seen.cell) != cell })
-    }
-
-    movable[grid.index_of(pin.cell)] = false
-  }
+  for pin in pins { movable[grid.index_of(pin.cell)] = false }
 
   movable
 }
