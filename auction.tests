@@ -74,3 +74,9 @@ test "items are seated in the models' order, however unevenly both are spread" (
   seating = seat_items(features, Grid.new(:square, count, 1), [], models)
   expect seating.occupants.filter_map(item => levels[try item]).is_sorted()
 }
+
+test "two items that are far closer than any two models are still seated in order" {
+  features = Features.of([[1.0], [0.0], [11.0], [1011.0]])
+  models = Models.of([[0.0], [1.0 / 3.0], [2.0 / 3.0], [1.0]], 1)
+  expect seat_items(features, Grid.new(:square, 4, 1), [], models).occupants == [1, 0, 2, 3]
+}
