@@ -52,11 +52,11 @@ The demo draws a picker of 300 colors, with its sharpest borders:
 
 ## Speed
 
-Time grows with items × cells × features. These are from bench/main.stet, on one core with a full grid, and none took more than 30 MB.
+Time grows with items × cells × features. These are from bench/main.stet, on one core with a full grid, and none took more than 35 MB.
 
 | Items | Features | Time |
 |-:|-:|-:|
-| 1,024 | 3 | 0.15 s |
+| 1,024 | 3 | 0.2 s |
 | 1,024 | 128 | 1.3 s |
 | 10,000 | 3 | 8 to 14 s |
 | 10,000 | 64 | 2 minutes |

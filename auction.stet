@@ -14,8 +14,9 @@ import ./seating { Seating }
 
 // Each bid raises a price by at least the increment. A large one soon prices a crowd out of the
 // cells that it wants, but can't tell close cells apart. So the cells are sold again and again,
-// each time from the prices that they last fetched and with a smaller increment, until that's a
-// small share of the least gap between one model and the next.
+// each time from the prices that they last fetched and with a smaller increment. What two items
+// gain by trading cells goes with their gap times their models', so the sales end at a small share
+// of the least gaps' product.
 const increment_divisor = 5.0
 const last_increment_share = 0.05
 
@@ -94,7 +95,7 @@ fn hold_auction(
   if lots.size < 2 { return }
   vectors = lots.map(cell => models.vector(cell))
   on_offer = Models.of(vectors, features.width)
-  fine_enough = last_increment_share * least_gap(vectors)
+  fine_enough = last_increment_share * least_gap(vectors) * least_gap(features.vectors())
 
   // Each feature adds at most 4 to a squared distance, so this is near the largest there can be.
   var increment = F64(max(features.width, 1)), prices = List.filled(lots.size, 0.0)
@@ -155,15 +156,19 @@ fn seat_pins(item_count: Size, grid: Grid, pins: [Pin]) -> Seating {
   seating
 }
 
-// The least of the squared distances from each vector to the next.
+// The least distance between two vectors that differ, or infinity if none do.
 fn least_gap(vectors: [List<F64>]) -> F64 {
   proved require every vector in vectors { vector.size == vectors[0].size }
   claim never panics
+  claim terminates
 
   var least = F64.infinity()
-  for at in 1..vectors.size {
-    least = min(least, squared_distance(vectors[at - 1], vectors[at]))
+  for at, vector in vectors {
+    for earlier in vectors[..at] {
+      squared = squared_distance(vector, earlier)
+      if 0.0 < squared < least { least = squared }
+    }
   }
 
-  least
+  least.sqrt()
 }

@@ -65,6 +65,13 @@ internal fn Features.vector(self, item: Int) -> [F64] {
   @values[item * @width..][..@width]
 }
 
+internal fn Features.vectors(self) -> List<List<F64>> {
+  claim every vector in result { vector.size == @width }
+  claim never panics
+
+  List.filled_by(@count, item => copy @vector(item))
+}
+
 // The straight-line distance between two items, in steps.
 internal fn Features.difference(self, a: Int, b: Int) -> Int {
   proved require 0 <= a < @count and 0 <= b < @count
