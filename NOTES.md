@@ -2,7 +2,7 @@
 
 ## Open questions about the spec
 - **Do empty cells count toward the total difference?** Here they don't: the total is over pairs of neighboring items. Moving an item away from all the others would then always lower it, so a swap only ever exchanges two items, and the empty cells stay where the seating left them.
-- **Should spare cells be gathered at one edge?** Here they aren't: the map spreads the items over the whole grid. So 100 items on 20 by 20 cells have about 36 borders, and six on 5 by 5 may have none, which hardly reads as neighborhoods. The alternative is to fill a compact block of cells, which callers can now do by blocking the rest.
+- **Should spare cells be gathered at one edge?** Here they aren't: the map spreads the items over the whole grid. So 100 items on 20 by 20 cells have about 36 borders, and six on 5 by 5 may have none, which hardly reads as neighborhoods. The alternative is to fill a compact block of cells, which a caller gets today by blocking the rest.
 - **Should one huge value be refused?** Here it isn't, though it makes the steps coarse for everyone. Beside an item at 1e15, those at 0, 1 and 2 have a difference of 0, and sit in any order. The alternatives are an error, or differences that are floats and totals that aren't exact.
 - **Are the "examples" the items?** Here they are. The map is trained on the same vectors that it seats.
 - **How many borders "differ most"?** The spec gives no cutoff, so the result ranks every border between two items, and the caller takes as many as it wants.
