@@ -1,22 +1,24 @@
 # Notes
 
 ## Open questions about the spec
-- **Do empty cells count toward the total difference?** Here they don't: the total is over pairs of neighboring items. Moving an item away from all the others would then always lower it, so a swap only ever exchanges two items, and the empty cells stay where the seating left them.
-- **Should spare cells be gathered at one edge?** Here they aren't: the map spreads the items over the whole grid. So 100 items on 20 by 20 cells have about 36 borders, and six on 5 by 5 may have none, which hardly reads as neighborhoods. The alternative is to fill a compact block of cells, which a caller gets today by blocking the rest.
-- **Should one huge value be refused?** Here it isn't, though it makes the steps coarse for everyone. Beside an item at 1e15, those at 0, 1 and 2 have a difference of 0, and sit in any order. The alternatives are an error, or differences that are floats and totals that aren't exact.
-- **Are the "examples" the items?** Here they are. The map is trained on the same vectors that it seats.
-- **How many borders "differ most"?** The spec gives no cutoff, so the result ranks every border between two items, and the caller takes as many as it wants.
+- **Should an allowance go to the swaps that gain most?** Here it goes to the first useful ones that are found, from the top left. The ticket only asks that none is left that fits. So in a gallery with many rough spots, a small allowance may be spent far from the item that changed.
 
 ## Rules that must always hold
+Rules 1 to 7 hold for a fresh gallery and for an updated one.
+
 1. Every item gets exactly one cell, which is on the grid and isn't blocked, and no two items share one.
 2. A pinned item is in the cell where I put it.
 3. A swap is kept only if it lowers the total difference between neighbors.
 4. Too many items for the grid is an error before any training starts, and a request that makes sense is never refused.
 5. The borders are those of the seating that I was given, with the largest difference first, and the total is theirs.
-6. The same items, grid, pins and options give me the same gallery.
+6. The same items, grid, pins and options give me the same gallery. For an update, that's with the same earlier cells and allowance.
 7. A request that makes sense ends, without a panic.
+8. No more settled items leave their earlier cells than I allowed. An item is settled if it isn't pinned, and its earlier cell is open and has no pin on it.
+9. The list of moves has exactly the items that moved.
 
 ## Other rules that a user would notice
+- Empty cells don't count toward the total, so a swap only ever exchanges two items, and the empty cells stay where the seating left them.
+- The map is trained on the items themselves.
 - A border needs an item on both sides. Borders with equal differences are in reading order, and `sharpest_borders` leaves out those with no difference.
 - Differences are rounded to about a trillionth of the widest feature's range, both for swaps and in the result, and a swap has to gain more than rounding could explain. With over 2,000 features the floats' own errors add to that, up to a billionth for the pixels of a 512 by 512 icon. The total is added up exactly, and then rounded to a float. A difference or a total that's too large for a float is reported as infinity.
 - An odd item, or a gap between families, doesn't scramble the rest, though the cells near it are rougher. That holds until it's about a million times their spread. Past that the seating can't tell them apart, and only swaps sort them.
@@ -25,3 +27,9 @@
 - A pin or a blocked cell may be listed twice, and their order doesn't matter. A blocked cell outside the grid is an error.
 - If a request has several faults, too many items is reported first, then features, then pins.
 - No items, items with no features and a grid with no cells are all accepted.
+- In an update, an unpinned item that isn't settled is a newcomer. An earlier cell that's now blocked, outside the grid or pinned is no error. If no item is settled, the gallery is the one that arranging afresh gives.
+- A lone newcomer takes the free cell whose neighboring items differ least from it on average. Cells with no neighboring item come last, and ties go by reading order. Averages that are within rounding of the least count as ties.
+- Several newcomers do the same, one at a time in item order, and then swap among themselves. But if they outnumber the settled items, a map is trained around those and the pins, and seats them as it would a fresh gallery, gaps and all.
+- An allowance above 0 starts from the gallery that 0 gives, and only adds swaps. It counts the settled items that are away from their earlier cells, and no swap takes that count past it, even for a while. At any allowance, no useful swap is left that's within reach and fits.
+- A move is forced if its item wasn't settled. Moves are in item order, and a new item has none.
+- An update reports a fresh request's faults first, then a wrong number of earlier cells, then two items with the same earlier cell, whether or not it's open and they're pinned. Of several such pairs, it names the first item that repeats a cell, and the one that gave it before. Nothing is trained for a refused update.

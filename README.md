@@ -29,7 +29,7 @@ fn main() {
 }
 ```
 
-Two items differ by the straight-line distance between their lists, so scale each feature by how much it should count.
+Two items differ by the straight-line distance between their lists, so scale each feature by how much it should count. Differences are rounded to about a trillionth of the widest feature's range. So one huge value is accepted, but blurs the rest: beside an item at 1e15, those at 0, 1 and 2 have a difference of 0, and sit in any order.
 
 | Call | What it gives |
 |-|-|
