@@ -205,6 +205,16 @@ test "a pinned item's lookalikes gather around it" {
   expect strangers_beside(pin, arrange(families(), grid, [pin])) <= Int(may_lose_one)
 }
 
+test "most seeds leave no stranger beside a pin, even after swaps" {
+  grid = Grid.new(each(Shape.all), 6, 6)
+  pin = Pin { item: 4, cell: each(at(1, 1), at(4, 4)) }
+  strangers = List.filled_by(300, seed => {
+    strangers_beside(pin, arrange(families(), grid, [pin], Options { seed }))
+  })
+
+  expect strangers.count(count => count == 0) > strangers.size / 2
+}
+
 // The map puts the first and last families in the corners, so this item's family may not follow it.
 test "a pin holds even where it goes against the map's order" {
   pin = Pin { item: 13, cell: each(at(1, 1), at(4, 4)) }
