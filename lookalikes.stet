@@ -72,31 +72,8 @@ pub fn arrange(
   claim before train(_, _, _, rounds, seed) { rounds == options.rounds and seed == options.seed }
   claim before improve(_, _, _, reach) { reach == options.swap_reach }
 
-  // Every item has one open cell, which it shares with no other.
-  claim if succeeds {
-    identical(result.grid, grid)
-      and result.seats.size == items.size
-      and (every cell in result.seats { grid.is_open(cell) })
-      and every i in 0..items.size {
-        every j in 0..i { result.seats[i] != result.seats[j] }
-      }
-  }
-
-  // Pinned items are where they were put.
-  claim if succeeds {
-    every pin in pins { result.seats[pin.item] == pin.cell }
-  }
-
-  // Looking up a cell finds the item that was seated there, and no other.
-  claim if succeeds {
-    every item, cell in result.seats { result.item_at(cell) == item }
-  }
-
-  claim if succeeds {
-    every cell: Cell {
-      if result.item_at(cell) is some(item) { result.seats.get(item) == cell }
-    }
-  }
+  // Every item has an open cell of its own, and pinned items are where they were put.
+  claim if succeeds { result.seats_everyone(items.size, grid, pins) }
 
   // The borders are those of the seating, and none is missing.
   claim if succeeds { result.has_borders_of(Features.of(items)) }
@@ -114,9 +91,16 @@ pub fn arrange(
   var seating = seat_items(features, grid, pins, models)
   site = Site.new(features, grid)
   improve(edit seating, site, pins, options.swap_reach)
+  Gallery.of(seating, site)
+}
+
+fn Gallery.of(take seating: Seating, site: Site) -> Gallery {
+  proved require seating.is_complete(site.features.count, site.grid, [])
+
+  grid = site.grid
   prove every seat in seating.seats { seat is some(cell) and 0 <= cell < grid.open.size }
-  seats = seating.seats.map(seat => grid.cell_at(seat else panic("the auction seats every item")))
-  total = features.in_callers_units(site.total_steps(seating))
+  seats = seating.seats.map(seat => grid.cell_at(seat else panic("every item has a seat")))
+  total = site.features.in_callers_units(site.total_steps(seating))
   Gallery { grid, seats, borders: ranked_borders(seating, site), seating, total }
 }
 
@@ -152,6 +136,23 @@ pub fn Gallery.sharpest_borders(self, count: Size) -> List<Border> {
 // The sum of the differences at all the borders, which is what swaps lower. Of two galleries with
 // the same cells filled, the one with the lower total is smoother.
 pub fn Gallery.total_difference(self) -> F64 { @total }
+
+spec fn Gallery.seats_everyone(self, item_count: Int, grid: Grid, pins: [Pin]) -> Bool {
+  // Every item has one open cell, which it shares with no other.
+  identical(@grid, grid)
+    and @seats.size == item_count
+    and (every cell in @seats { grid.is_open(cell) })
+    and (every i in 0..item_count {
+      every j in 0..i { @seats[i] != @seats[j] }
+    })
+    // Pinned items are where they were put.
+    and (every pin in pins { @seats.get(pin.item) == pin.cell })
+    // Looking up a cell finds the item that was seated there, and no other.
+    and (every item, cell in @seats { @item_at(cell) == item })
+    and every cell: Cell {
+      if @item_at(cell) is some(item) { @seats.get(item) == cell }
+    }
+}
 
 spec fn Gallery.has_borders_of(self, features: Features) -> Bool {
   site = Site.new(features, @grid)
