@@ -133,11 +133,11 @@ fn hold_auction(
   }
 }
 
-fn is_free(seating: Seating, grid: Grid, cell: Int) -> Bool {
+internal fn is_free(seating: Seating, grid: Grid, cell: Int) -> Bool {
   grid.open[cell] and seating.occupants[cell] is none
 }
 
-fn seat_pins(item_count: Size, grid: Grid, pins: [Pin]) -> Seating {
+internal fn seat_pins(item_count: Size, grid: Grid, pins: [Pin]) -> Seating {
   proved require pins_can_hold(item_count, grid, pins)
   claim result.is_partial(item_count, grid, pins)
   claim never panics

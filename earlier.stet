@@ -1,6 +1,7 @@
 // Where the items were before an update. Each has an earlier cell, or none if it's new.
 
-import ./grid { Cell }
+import ./grid { Cell, Grid }
+import ./request { Pin, pins_can_hold }
 
 pub type EarlierCellsError =
   | wrong_count(Int, Int)      // The number of entries, and the number of items.
@@ -52,4 +53,46 @@ internal fn check_earlier(earlier: [Cell?], item_count: Int) fails EarlierCellsE
     if by_cell.get(cell) is some(first) { fail :same_cell(first, item, cell) }
     by_cell[cell] = item
   }
+}
+
+// Whether an item may keep its earlier cell: that's open, and there's no pin on either of them.
+internal spec fn is_settled(item: Int, earlier: [Cell?], grid: Grid, pins: [Pin]) -> Bool {
+  0 <= item < earlier.size
+    and earlier[item] is some(cell)
+    and grid.is_open(cell)
+    and every pin in pins { pin.item != item and pin.cell != cell }
+}
+
+// Each item's home, which is the index of its earlier cell if it's settled, and otherwise none.
+internal fn homes_of(earlier: [Cell?], grid: Grid, pins: [Pin]) -> List<Int?> {
+  claim are_homes(result, earlier, grid, pins)
+  claim never panics
+
+  pinned_items = Set.of(pins.map(pin => pin.item))
+  pinned_cells = Set.of(pins.map(pin => pin.cell))
+  List.filled_by(earlier.size, item => {
+    cell = try earlier[item]
+    if not grid.is_open(cell) or pinned_items.has(item) or pinned_cells.has(cell) { return none }
+    grid.index_of(cell)
+  })
+}
+
+internal spec fn are_homes(homes: [Int?], earlier: [Cell?], grid: Grid, pins: [Pin]) -> Bool {
+  homes.size == earlier.size and every item, home in homes {
+    if is_settled(item, earlier, grid, pins) {
+      earlier[item] is some(cell) and home == grid.index_of(cell)
+    } else {
+      home is none
+    }
+  }
+}
+
+// The caller's pins, and one more to hold each settled item at home.
+internal fn with_settled_pinned(pins: [Pin], homes: [Int?], grid: Grid) -> List<Pin> {
+  var held = copy pins
+  for item, home in homes {
+    if home is some(cell) { held.push(Pin { item, cell: grid.cell_at(cell) }) }
+  }
+
+  held
 }

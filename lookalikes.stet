@@ -4,8 +4,10 @@ pub module
 
 import ./auction { seat_items }
 import ./borders { has_every_border, is_ranked, ranked_borders }
+import ./earlier as earlier_cells { check_earlier, homes_of, is_settled, with_settled_pinned }
 import ./features { Features, unmeasurable }
 import ./grid as grids
+import ./newcomers { seat_one_by_one }
 import ./request { check_request }
 import ./seating { Seating }
 import ./site { Site }
@@ -20,6 +22,7 @@ pub type Point = grids.Point
 pub type Border = borders.Border
 pub type Pin = request.Pin
 pub type ArrangeError = request.ArrangeError
+pub type EarlierCellsError = earlier_cells.EarlierCellsError
 
 pub data Options {
   // Another seed gives another arrangement of the same items.
@@ -44,6 +47,9 @@ pub type Gallery {
   // order.
   claim is_ranked(@borders)
   claim @seating.occupants.size == @grid.open.size
+
+// What an update gives.
+pub data Update { gallery: Gallery }
 
 // Gives every item a cell of its own, near items like it. Each item is a vector of features, such
 // as a color's coordinates, and two items differ by the straight-line distance between theirs.
@@ -92,6 +98,58 @@ pub fn arrange(
   site = Site.new(features, grid)
   improve(edit seating, site, pins, options.swap_reach)
   Gallery.of(seating, site)
+}
+
+// Arranges today's items so that they stay where they were. `earlier` has each item's earlier cell,
+// or none for a new item. An item is settled if it isn't pinned, and its earlier cell is open and
+// has no pin on it. The other unpinned items are newcomers, and take free cells near their
+// lookalikes.
+pub fn update(
+  items: [List<F64>],
+  grid: Grid,
+  earlier: [Cell?],
+  pins: [Pin] = [],
+  options: Options = Options {},
+) -> Update fails ArrangeError | EarlierCellsError uses nothing {
+  claim terminates
+  claim never panics except [unmeasurable]
+
+  // An update is refused exactly when it makes no sense, and then nothing has been trained.
+  spec could_be_arranged = request.makes_sense(items, grid, pins)
+  claim succeeds == (could_be_arranged and earlier_cells.could_have_been(earlier, items.size))
+  claim if fails { train never called }
+
+  // The error is true of the request, and the faults that `arrange` refuses come first.
+  claim if fails ArrangeError(error) { error.explains(items, grid, pins) }
+  claim if fails EarlierCellsError(error) {
+    could_be_arranged and error.explains(earlier, items.size)
+  }
+
+  // The gallery keeps the rules of a fresh one.
+  claim if succeeds { result.gallery.seats_everyone(items.size, grid, pins) }
+  claim if succeeds { result.gallery.has_borders_of(Features.of(items)) }
+  claim if succeeds { result.gallery.has_total_of(Features.of(items)) }
+
+  // If no item is settled, it's the one that arranging afresh gives.
+  claim if succeeds and every item in 0..items.size { not is_settled(item, earlier, grid, pins) } {
+    identical(result.gallery, arrange(items, grid, pins, options))
+  }
+
+  check_request(items, grid, pins)
+  check_earlier(earlier, items.size)
+  homes = homes_of(earlier, grid, pins)
+  gallery = if homes.all(home => home is none) {
+    arrange(items, grid, pins, options)
+  } else {
+    features = Features.of(items)
+    site = Site.new(features, grid)
+    held = with_settled_pinned(pins, homes, grid)
+    var seating = seat_one_by_one(site, held)
+    improve(edit seating, site, held, options.swap_reach)
+    Gallery.of(seating, site)
+  }
+
+  Update { gallery }
 }
 
 fn Gallery.of(take seating: Seating, site: Site) -> Gallery {

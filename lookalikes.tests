@@ -64,7 +64,10 @@ fn Request.run(self) -> Gallery { arrange(@items, @grid, @pins, @options) }
 
 test "every item gets one open cell of its own, and pins hold" (sketch: Sketch) {
   asked = sketch.request()
-  gallery = asked.run()
+  expect_everyone_seated(asked, asked.run())
+}
+
+fn expect_everyone_seated(asked: Request, gallery: Gallery) {
   expect gallery.seats.size == asked.items.size
   expect gallery.seats.all(cell => asked.grid.is_open(cell))
   expect Set.of(gallery.seats).size == asked.items.size
@@ -149,7 +152,10 @@ test "the sharpest border is where two families meet" {
 
 test "the borders are those of the seating, each once, largest first" (sketch: Sketch) {
   asked = sketch.request()
-  gallery = asked.run()
+  expect_plain_borders(asked, asked.run())
+}
+
+fn expect_plain_borders(asked: Request, gallery: Gallery) {
   var expected = plain_borders(asked, gallery.seats)
   for border in gallery.borders {
     expect expected.swap_remove((border.a, border.b)) is some(difference)
@@ -458,4 +464,147 @@ test "an odd item, however far off, leaves the rest about as smooth" (seed: Int)
   items[0] = items[0].map(value => (value - 0.5) * far)
   pins = [Pin { item: 0, cell: at(0, 0) }].first_items(rng.below(2))
   expect roughness_of_the_rest(arrange(items, grid, pins, options)) < 2.5 * usual
+}
+
+// Updates
+
+fn row_of(columns: Int) -> Grid { Grid.new(:square, columns, 1) }
+
+test "a newcomer sits beside its lookalike, and not in a lonely cell" {
+  gallery =
+    update(numbers([0, 10, 100, 90]), row_of(7), [at(0, 0), at(1, 0), at(6, 0), none]).gallery
+  expect picture(gallery, [0, 10, 100, 90]) == "0 10 . . . 90 100"
+  expect gallery.total_difference() == 20.0
+}
+
+test "a removed item leaves a gap" {
+  gallery = update(numbers([0, 20]), row_of(3), [at(0, 0), at(2, 0)]).gallery
+  expect picture(gallery, [0, 20]) == "0 . 20" and gallery.borders.is_empty()
+}
+
+test "an item that loses its cell to a pin takes the first of two equal cells" {
+  pins = [Pin { item: 0, cell: at(1, 0) }]
+  gallery = update(numbers([0, 10, 20]), row_of(5), [at(0, 0), at(1, 0), at(2, 0)], pins).gallery
+  expect picture(gallery, [0, 10, 20]) == "10 0 20 . ."
+  expect gallery.total_difference() == 30.0
+}
+
+test "an item from outside the grid goes where its neighbors differ least on average" {
+  earlier: List<Cell?> = [at(0, 0), at(1, 0), at(2, 0), at(7, 7)]
+  gallery = update(numbers([0, 50, 100, 55]), Grid.new(:hexagonal, 3, 2), earlier).gallery
+  expect picture(gallery, [0, 50, 100, 55]) == "0 50 100 . 55 ."
+  expect gallery.total_difference() == 150.0
+}
+
+test "if no free cell has a neighboring item, a newcomer takes the first" {
+  grid = Grid.new(:square, 5, 1, blocked: [at(0, 0), at(3, 0)])
+  expect picture(update(numbers([1, 2]), grid, [at(4, 0), none]).gallery, [1, 2]) == ". 2 . . 1"
+}
+
+test "averages that only differ by rounding are a tie" {
+  // The newcomer is 0. Each free cell's neighbors differ from it by `far` tenths on average.
+  far = each(2..30)
+  items = [far - 1, far + 1, far, far, 0].map(tenths => List.filled(1, F64(tenths) / 10.0))
+  (a, b) = each((0, 3), (3, 0))
+  earlier: List<Cell?> = [at(a, 0), at(a + 2, 0), at(b, 0), at(b + 2, 0), none]
+  expect update(items, row_of(6), earlier).gallery.seats[4] == at(1, 0)
+}
+
+test "an update reports a fresh request's faults first, then the count, then a shared cell" {
+  (items, endless) = (numbers([1, 2, 3]), Options { rounds: Int.max_value() })
+  earlier: List<Cell?> = [at(0, 0), at(1, 0), at(0, 0)]
+  expect update(items, row_of(3), earlier, [], endless) fails :same_cell(0, 2, Cell {
+    column: 0,
+    row: 0,
+  })
+
+  expect update(items, row_of(2), earlier, [], endless) fails :too_many_items(3, 2)
+  expect update(items, row_of(3), earlier[..2], [], endless) fails :wrong_count(2, 3)
+  expect update([[0.0], []], row_of(3), earlier, [], endless) fails :uneven_features(1)
+  pins = [Pin { item: 3, cell: at(0, 0) }]
+  expect update(items, row_of(3), [], pins, endless) fails :unknown_item(_)
+}
+
+// A request with a past. Each item is new, or was in a cell that may now be blocked, pinned or just
+// outside the grid.
+data Change { asked: Request, earlier: List<Cell?> }
+
+fn Request.with_past(self, seed: Int) -> Change {
+  var rng = random.new(seed)
+  var cells = Grid.new(:square, @grid.columns + rng.below(2), @grid.rows + rng.below(2)).cells()
+  rng.shuffle(edit cells)
+  share_new = [0.0, 0.1, 0.3, 0.8][rng.below(4)]
+  earlier: List<Cell?> =
+    cells[..@items.size].map(cell => if rng.float() < share_new { none } else { cell })
+  Change { asked: self, earlier }
+}
+
+fn Change.run(self) -> Update {
+  update(@asked.items, @asked.grid, @earlier, @asked.pins, @asked.options)
+}
+
+fn Request.is_pinned(self, item: Int) -> Bool { @pins.any(pin => pin.item == item) }
+
+fn Change.is_settled(self, item: Int) -> Bool {
+  cell = @earlier[item] else return false
+  not @asked.is_pinned(item)
+    and @asked.grid.is_open(cell)
+    and not @asked.pins.any(pin => pin.cell == cell)
+}
+
+fn Change.settled(self) -> List<Int> {
+  List.filled_by(@earlier.size, item => item).filter(item => @is_settled(item))
+}
+
+test "with no allowance, every settled item keeps its cell" (sketch: Sketch, seed: Int) {
+  change = sketch.request().with_past(seed)
+  seats = change.run().gallery.seats
+  expect change.settled().all(item => seats[item] == change.earlier[item])
+}
+
+test "an updated gallery keeps the rules of a fresh one" (sketch: Sketch, seed: Int) {
+  change = sketch.request().with_past(seed)
+  (asked, gallery) = (change.asked, change.run().gallery)
+  expect_everyone_seated(asked, gallery)
+  expect_plain_borders(asked, gallery)
+  repeated = Request { ..asked, pins: asked.pins.reversed() + asked.pins }
+  expect Change { ..change, asked: repeated }.run().gallery.seats == gallery.seats
+}
+
+test "if no item is settled, an update arranges afresh" (sketch: Sketch, seed: Int) {
+  var change = sketch.request().with_past(seed)
+  for item in change.settled() { change.earlier[item] = none }
+  (updated, fresh) = (change.run().gallery, change.asked.run())
+  expect updated.seats == fresh.seats and updated.borders == fresh.borders
+}
+
+// The cell that the ticket gives to the last item, when the others are in these seats.
+fn plain_cell_for_last(asked: Request, seats: [Cell]) -> Cell? {
+  var best: Cell? = none, least = F64.infinity()
+  for cell in asked.grid.cells().filter(cell => asked.grid.is_open(cell) and not seats.has(cell)) {
+    differences = plain_borders(asked, seats + [cell])
+      .filter_map((ends, difference) => if [ends.0, ends.1].has(cell) { difference } else { none })
+    mean = if differences.is_empty() { 1e9 } else { differences.sum() / F64(differences.size) }
+    if mean < least - 1e-9 { (best, least) = (cell, mean) }
+  }
+
+  best
+}
+
+test "a lone newcomer takes the cell that the plain model gives" (
+  sketch: Sketch,
+  x: Level,
+  y: Level,
+) {
+  // The sketch's items stay in the cells that it lists them in, and a spare cell is added.
+  roomy = Sketch { ..sketch, plans: sketch.plans.first_items(22) + [:loose(y, x), :empty] }
+  var asked = roomy.request(), seats = List<Cell>()
+  for index, plan in roomy.plans {
+    if plan is :loose(_, _) | :pinned(_, _) { seats.push(asked.grid.cells()[index]) }
+  }
+
+  asked.items.push([F64(x), F64(y)])
+  var earlier: List<Cell?> = seats.map(cell => cell)
+  earlier.push(none)
+  expect Change { asked, earlier }.run().gallery.seats.last() == plain_cell_for_last(asked, seats)
 }

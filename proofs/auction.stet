@@ -7,7 +7,7 @@ spec fn is_loose(item: Int, item_count: Int, pins: [Pin]) -> Bool {
 }
 
 // If every open cell were taken, that would take all the items, and this one too.
-proof fn there_is_room(seating: Seating, grid: Grid, item: Int) {
+internal proof fn there_is_room(seating: Seating, grid: Grid, item: Int) {
   require seating.occupants.size == grid.open.size, seating.seats.size <= grid.capacity()
   require 0 <= item < seating.seats.size, seating.seats[item] is none
   claim any cell in 0..grid.open.size { is_free(seating, grid, cell) }

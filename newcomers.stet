@@ -1,0 +1,60 @@
+// Seats an update's newcomers. The other items are held in their cells by pins.
+
+import ./auction { is_free, seat_pins, there_is_room }
+import ./features { unmeasurable }
+import ./request { Pin, pins_can_hold }
+import ./seating { Seating }
+import ./site { Site }
+
+// Each newcomer in turn takes the free cell where it fits best.
+internal fn seat_one_by_one(site: Site, held: [Pin]) -> Seating {
+  proved require site.features.count <= site.grid.capacity()
+  proved require pins_can_hold(site.features.count, site.grid, held)
+  claim result.is_complete(site.features.count, site.grid, held)
+  claim never panics except [unmeasurable]
+
+  var seating = seat_pins(site.features.count, site.grid, held)
+  for item in 0..site.features.count {
+    if seating.seats[item] is none {
+      proof there_is_room(seating, site.grid, item)
+      seating.seat(item, best_free_cell(seating, site, item))
+    }
+  }
+
+  seating
+}
+
+// The free cell where the item's misfit is least. The first in reading order wins a tie.
+fn best_free_cell(seating: Seating, site: Site, item: Int) -> Int {
+  proved require site.fits(seating) and 0 <= item < site.features.count
+  proved require any cell in 0..site.grid.open.size { is_free(seating, site.grid, cell) }
+  claim 0 <= result < site.grid.open.size and is_free(seating, site.grid, result)
+  claim never panics except [unmeasurable]
+
+  free = List
+    .filled_by(site.grid.open.size, cell => cell)
+    .filter(cell => is_free(seating, site.grid, cell))
+  misfits = free.map(cell => misfit(seating, site, item, cell))
+  least = misfits.find_min_by(steps => steps) else panic("there's a free cell")
+
+  // Rounding can take two equal averages this far apart.
+  tied = misfits[least] + 2.0 * F64(site.features.error)
+  free[misfits[..least].find_where(steps => steps <= tied) else least]
+}
+
+// How much the items around a cell differ from this one on average, in steps. A cell with no items
+// around it is the worst of all, or newcomers would scatter to where they add nothing to the total.
+fn misfit(seating: Seating, site: Site, item: Int, cell: Int) -> F64 {
+  proved require site.fits(seating) and 0 <= item < site.features.count
+  proved require 0 <= cell < site.grid.open.size
+  claim never panics except [unmeasurable]
+
+  var sum = 0.0, count = 0.0
+  for neighbor in site.neighbors[cell] {
+    other = seating.occupants[neighbor] else continue
+    sum += F64(site.features.difference(item, other))
+    count += 1.0
+  }
+
+  if count == 0.0 { F64.infinity() } else { sum / count }
+}
