@@ -3,6 +3,10 @@
 import ./grid { Cell, Grid }
 import ./request { Pin, pins_can_hold }
 
+// An item that had an earlier cell and is now elsewhere. The move was forced if the item wasn't
+// settled.
+pub data Move { item: Int, from: Cell, to: Cell, is_forced: Bool }
+
 pub type EarlierCellsError =
   | wrong_count(Int, Int)      // The number of entries, and the number of items.
   | same_cell(Int, Int, Cell)  // Two items, in order, and the earlier cell that both give.
@@ -95,4 +99,40 @@ internal fn with_settled_pinned(pins: [Pin], homes: [Int?], grid: Grid) -> List<
   }
 
   held
+}
+
+internal fn list_moves(earlier: [Cell?], homes: [Int?], seats: [Cell]) -> List<Move> {
+  proved require earlier.size == seats.size and homes.size == seats.size
+  claim lists_the_moves(result, earlier, seats)
+  claim every move in result { move.is_forced == (homes[move.item] is none) }
+  claim never panics
+
+  var moves = List<Move>()
+  for item, to in seats {
+    invariant lists_the_moves(moves, earlier[..item], seats[..item])
+    invariant every move in moves { move.is_forced == (homes[move.item] is none) }
+
+    if earlier[item] is some(from) and from != to {
+      moves.push(Move { item, from, to, is_forced: homes[item] is none })
+    }
+  }
+
+  moves
+}
+
+// Whether the list has exactly the items that moved, in order, each with both of its cells.
+internal spec fn lists_the_moves(moves: [Move], earlier: [Cell?], seats: [Cell]) -> Bool {
+  earlier.size == seats.size
+    and (every move in moves {
+      0 <= move.item < seats.size
+        and earlier[move.item] == move.from
+        and seats[move.item] == move.to
+        and move.from != move.to
+    })
+    and (every item, seat in seats {
+      earlier[item] is none or earlier[item] == seat or any move in moves { move.item == item }
+    })
+    and every i in 0..moves.size {
+      every j in 0..i { moves[j].item < moves[i].item }
+    }
 }

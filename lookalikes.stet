@@ -4,7 +4,9 @@ pub module
 
 import ./auction { seat_items }
 import ./borders { has_every_border, is_ranked, ranked_borders }
-import ./earlier as earlier_cells { check_earlier, homes_of, is_settled, with_settled_pinned }
+import ./earlier as earlier_cells {
+  check_earlier, homes_of, is_settled, list_moves, with_settled_pinned,
+}
 import ./features { Features, unmeasurable }
 import ./grid as grids
 import ./newcomers { seat_one_by_one }
@@ -21,6 +23,7 @@ pub type Cell = grids.Cell
 pub type Point = grids.Point
 pub type Border = borders.Border
 pub type Pin = request.Pin
+pub type Move = earlier_cells.Move
 pub type ArrangeError = request.ArrangeError
 pub type EarlierCellsError = earlier_cells.EarlierCellsError
 
@@ -48,8 +51,8 @@ pub type Gallery {
   claim is_ranked(@borders)
   claim @seating.occupants.size == @grid.open.size
 
-// What an update gives.
-pub data Update { gallery: Gallery }
+// An updated gallery, and the items that moved, in item order.
+pub data Update { gallery: Gallery, moves: List<Move> }
 
 // Gives every item a cell of its own, near items like it. Each item is a vector of features, such
 // as a color's coordinates, and two items differ by the straight-line distance between theirs.
@@ -135,6 +138,14 @@ pub fn update(
     identical(result.gallery, arrange(items, grid, pins, options))
   }
 
+  // The moves are exactly the items that moved, and those of settled items aren't forced.
+  claim if succeeds {
+    earlier_cells.lists_the_moves(result.moves, earlier, result.gallery.seats)
+      and every move in result.moves {
+        move.is_forced == not is_settled(move.item, earlier, grid, pins)
+      }
+  }
+
   check_request(items, grid, pins)
   check_earlier(earlier, items.size)
   homes = homes_of(earlier, grid, pins)
@@ -149,7 +160,8 @@ pub fn update(
     Gallery.of(seating, site)
   }
 
-  Update { gallery }
+  moves = list_moves(earlier, homes, gallery.seats)
+  Update { gallery, moves }
 }
 
 fn Gallery.of(take seating: Seating, site: Site) -> Gallery {

@@ -471,29 +471,41 @@ test "an odd item, however far off, leaves the rest about as smooth" (seed: Int)
 fn row_of(columns: Int) -> Grid { Grid.new(:square, columns, 1) }
 
 test "a newcomer sits beside its lookalike, and not in a lonely cell" {
-  gallery =
-    update(numbers([0, 10, 100, 90]), row_of(7), [at(0, 0), at(1, 0), at(6, 0), none]).gallery
-  expect picture(gallery, [0, 10, 100, 90]) == "0 10 . . . 90 100"
-  expect gallery.total_difference() == 20.0
+  values = [0, 10, 100, 90]
+  updated = update(numbers(values), row_of(7), [at(0, 0), at(1, 0), at(6, 0), none])
+  expect picture(updated.gallery, values) == "0 10 . . . 90 100"
+  expect updated.gallery.total_difference() == 20.0 and updated.moves.is_empty()
 }
 
 test "a removed item leaves a gap" {
-  gallery = update(numbers([0, 20]), row_of(3), [at(0, 0), at(2, 0)]).gallery
-  expect picture(gallery, [0, 20]) == "0 . 20" and gallery.borders.is_empty()
+  updated = update(numbers([0, 20]), row_of(3), [at(0, 0), at(2, 0)])
+  expect picture(updated.gallery, [0, 20]) == "0 . 20"
+  expect updated.gallery.borders.is_empty() and updated.moves.is_empty()
 }
 
 test "an item that loses its cell to a pin takes the first of two equal cells" {
   pins = [Pin { item: 0, cell: at(1, 0) }]
-  gallery = update(numbers([0, 10, 20]), row_of(5), [at(0, 0), at(1, 0), at(2, 0)], pins).gallery
-  expect picture(gallery, [0, 10, 20]) == "10 0 20 . ."
-  expect gallery.total_difference() == 30.0
+  updated = update(numbers([0, 10, 20]), row_of(5), [at(0, 0), at(1, 0), at(2, 0)], pins)
+  expect picture(updated.gallery, [0, 10, 20]) == "10 0 20 . ."
+  expect updated.gallery.total_difference() == 30.0
+  expect updated.moves == [
+    Move { item: 0, from: at(0, 0), to: at(1, 0), is_forced: true },
+    Move { item: 1, from: at(1, 0), to: at(0, 0), is_forced: true },
+  ]
 }
 
 test "an item from outside the grid goes where its neighbors differ least on average" {
   earlier: List<Cell?> = [at(0, 0), at(1, 0), at(2, 0), at(7, 7)]
-  gallery = update(numbers([0, 50, 100, 55]), Grid.new(:hexagonal, 3, 2), earlier).gallery
-  expect picture(gallery, [0, 50, 100, 55]) == "0 50 100 . 55 ."
-  expect gallery.total_difference() == 150.0
+  updated = update(numbers([0, 50, 100, 55]), Grid.new(:hexagonal, 3, 2), earlier)
+  expect picture(updated.gallery, [0, 50, 100, 55]) == "0 50 100 . 55 ."
+  expect updated.gallery.total_difference() == 150.0
+  expect updated.moves == [Move { item: 3, from: at(7, 7), to: at(1, 1), is_forced: true }]
+}
+
+test "an earlier cell may be as far outside the grid as a cell can be" {
+  from = at(each(Int.min_value(), -1, Int.max_value()), each(Int.min_value(), 0, Int.max_value()))
+  expect update(numbers([1, 2]), row_of(2), [at(0, 0), from]).moves
+    == [Move { item: 1, from, to: at(1, 0), is_forced: true }]
 }
 
 test "if no free cell has a neighboring item, a newcomer takes the first" {
@@ -569,6 +581,24 @@ test "an updated gallery keeps the rules of a fresh one" (sketch: Sketch, seed: 
   expect_plain_borders(asked, gallery)
   repeated = Request { ..asked, pins: asked.pins.reversed() + asked.pins }
   expect Change { ..change, asked: repeated }.run().gallery.seats == gallery.seats
+}
+
+fn Change.plain_moves(self, seats: [Cell]) -> List<Move> {
+  List
+    .filled_by(seats.size, item => item)
+    .filter_map(item => Move {
+      item,
+      from: try @earlier[item],
+      to: seats[item],
+      is_forced: not @is_settled(item),
+    })
+    .filter(move => move.from != move.to)
+}
+
+test "the moves are exactly the items that moved" (sketch: Sketch, seed: Int) {
+  change = sketch.request().with_past(seed)
+  updated = change.run()
+  expect updated.moves == change.plain_moves(updated.gallery.seats)
 }
 
 test "if no item is settled, an update arranges afresh" (sketch: Sketch, seed: Int) {
