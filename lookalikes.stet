@@ -9,7 +9,7 @@ import ./earlier as earlier_cells {
 }
 import ./features { Features, unmeasurable }
 import ./grid as grids
-import ./newcomers { seat_one_by_one }
+import ./newcomers { seat_newcomers }
 import ./request { check_request }
 import ./seating { Seating }
 import ./site { Site }
@@ -128,6 +128,10 @@ pub fn update(
     could_be_arranged and error.explains(earlier, items.size)
   }
 
+  // Any map is trained as the options say, and swaps reach as far as they say.
+  claim before train(_, _, _, rounds, seed) { rounds == options.rounds and seed == options.seed }
+  claim before improve(_, _, _, reach) { reach == options.swap_reach }
+
   // The gallery keeps the rules of a fresh one.
   claim if succeeds { result.gallery.seats_everyone(items.size, grid, pins) }
   claim if succeeds { result.gallery.has_borders_of(Features.of(items)) }
@@ -149,13 +153,14 @@ pub fn update(
   check_request(items, grid, pins)
   check_earlier(earlier, items.size)
   homes = homes_of(earlier, grid, pins)
-  gallery = if homes.all(home => home is none) {
+  settled_count = homes.count(home => home is not none)
+  gallery = if settled_count == 0 {
     arrange(items, grid, pins, options)
   } else {
     features = Features.of(items)
     site = Site.new(features, grid)
     held = with_settled_pinned(pins, homes, grid)
-    var seating = seat_one_by_one(site, held)
+    var seating = seat_newcomers(site, held, settled_count, options.rounds, options.seed)
     improve(edit seating, site, held, options.swap_reach)
     Gallery.of(seating, site)
   }

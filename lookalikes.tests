@@ -638,3 +638,38 @@ test "a lone newcomer takes the cell that the plain model gives" (
   earlier.push(none)
   expect Change { asked, earlier }.run().gallery.seats.last() == plain_cell_for_last(asked, seats)
 }
+
+test "several newcomers each join their own family, however many there are" {
+  values = [0, 100, 99, 1, 98, 2].first_items(each(4, 5, 6))
+  var earlier: List<Cell?> = [at(0, 0), at(7, 0)]
+  earlier.grow_to(values.size, none)
+  seats = update(numbers(values), row_of(8), earlier).gallery.seats
+  for item, value in values { expect (seats[item].column < 4) == (value < 50) }
+}
+
+fn mean_difference(gallery: Gallery) -> F64 {
+  gallery.total_difference() / F64(gallery.borders.size)
+}
+
+test "adding few colors or many moves none, and is nearly as smooth as arranging afresh" {
+  set_time_limit(120s)
+  (grid, kept) = (Grid.new(each(Shape.all), 16, 16), each(200, 20))
+  var updated_sum = 0.0, fresh_sum = 0.0
+  for seed in 0..10 {
+    colors = random_items(220, 3, seed)
+    before = arrange(colors[..kept], grid).seats
+    updated = update(colors, grid, List.filled_by(220, item => before.get(item)))
+    expect updated.gallery.seats[..kept] == before and updated.moves.is_empty()
+    updated_sum += mean_difference(updated.gallery)
+    fresh_sum += mean_difference(arrange(colors, grid))
+  }
+
+  expect updated_sum <= 1.2 * fresh_sum
+}
+
+test "nothing is trained unless the newcomers outnumber the settled items" {
+  earlier: List<Cell?> = [at(0, 0), at(5, 0), none, none, none]
+  (values, pins) = ([0, 100, 99, 1, 50], [Pin { item: 4, cell: at(3, 0) }])
+  updated = update(numbers(values), row_of(6), earlier, pins, Options { rounds: Int.max_value() })
+  expect picture(updated.gallery, values) == "0 1 . 50 99 100"
+}

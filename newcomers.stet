@@ -1,19 +1,33 @@
 // Seats an update's newcomers. The other items are held in their cells by pins.
 
-import ./auction { is_free, seat_pins, there_is_room }
+import ./auction { is_free, seat_items, seat_pins, there_is_room }
 import ./features { unmeasurable }
 import ./request { Pin, pins_can_hold }
 import ./seating { Seating }
 import ./site { Site }
+import ./training { train }
 
-// Each newcomer in turn takes the free cell where it fits best.
-internal fn seat_one_by_one(site: Site, held: [Pin]) -> Seating {
+// Each newcomer in turn takes the free cell where it fits best. That needs no training, and is as
+// smooth as a map while most items are settled. But a crowd would huddle around a few settled items
+// in no overall order, so it's seated as a fresh gallery is.
+internal fn seat_newcomers(
+  site: Site,
+  held: [Pin],
+  settled_count: Int,
+  rounds: Int,
+  seed: Int,
+) -> Seating {
   proved require site.features.count <= site.grid.capacity()
   proved require pins_can_hold(site.features.count, site.grid, held)
   claim result.is_complete(site.features.count, site.grid, held)
   claim never panics except [unmeasurable]
 
   var seating = seat_pins(site.features.count, site.grid, held)
+  if seating.seats.count(seat => seat is none) > settled_count {
+    models = train(site.features, site.grid, held, rounds, seed)
+    return seat_items(site.features, site.grid, held, models)
+  }
+
   for item in 0..site.features.count {
     if seating.seats[item] is none {
       proof there_is_room(seating, site.grid, item)
