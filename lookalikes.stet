@@ -2,6 +2,7 @@
 
 pub module
 
+import ./allowance { Allowance }
 import ./auction { seat_items }
 import ./borders { has_every_border, is_ranked, ranked_borders }
 import ./earlier as earlier_cells {
@@ -51,6 +52,8 @@ pub type Gallery {
   claim is_ranked(@borders)
   claim @seating.occupants.size == @grid.open.size
 
+pub type MoveCount = Int where it >= 0
+
 // An updated gallery, and the items that moved, in item order.
 pub data Update { gallery: Gallery, moves: List<Move> }
 
@@ -79,7 +82,7 @@ pub fn arrange(
 
   // The map is trained as the options say, and swaps reach as far as they say.
   claim before train(_, _, _, rounds, seed) { rounds == options.rounds and seed == options.seed }
-  claim before improve(_, _, _, reach) { reach == options.swap_reach }
+  claim before improve(_, _, _, reach, _) { reach == options.swap_reach }
 
   // Every item has an open cell of its own, and pinned items are where they were put.
   claim if succeeds { result.seats_everyone(items.size, grid, pins) }
@@ -107,12 +110,14 @@ pub fn arrange(
 // or none for a new item. An item is settled if it isn't pinned, and its earlier cell is open and
 // has no pin on it. The other unpinned items are newcomers, and take free cells near their
 // lookalikes.
+// To make the gallery smoother, swaps may leave up to `allowance` settled items in other cells.
 pub fn update(
   items: [List<F64>],
   grid: Grid,
   earlier: [Cell?],
   pins: [Pin] = [],
   options: Options = Options {},
+  allowance: MoveCount = 0,
 ) -> Update fails ArrangeError | EarlierCellsError uses nothing {
   claim terminates
   claim never panics except [unmeasurable]
@@ -130,7 +135,7 @@ pub fn update(
 
   // Any map is trained as the options say, and swaps reach as far as they say.
   claim before train(_, _, _, rounds, seed) { rounds == options.rounds and seed == options.seed }
-  claim before improve(_, _, _, reach) { reach == options.swap_reach }
+  claim before improve(_, _, _, reach, _) { reach == options.swap_reach }
 
   // The gallery keeps the rules of a fresh one.
   claim if succeeds { result.gallery.seats_everyone(items.size, grid, pins) }
@@ -140,6 +145,13 @@ pub fn update(
   // If no item is settled, it's the one that arranging afresh gives.
   claim if succeeds and every item in 0..items.size { not is_settled(item, earlier, grid, pins) } {
     identical(result.gallery, arrange(items, grid, pins, options))
+  }
+
+  // No more settled items leave their earlier cells than were allowed to.
+  claim if succeeds {
+    range_list(0, items.size).count(item => {
+      is_settled(item, earlier, grid, pins) and earlier[item] != result.gallery.seats[item]
+    }) <= allowance
   }
 
   // The moves are exactly the items that moved, and those of settled items aren't forced.
@@ -161,7 +173,10 @@ pub fn update(
     site = Site.new(features, grid)
     held = with_settled_pinned(pins, homes, grid)
     var seating = seat_newcomers(site, held, settled_count, options.rounds, options.seed)
+
+    // The newcomers swap among themselves first, so every allowance starts from the same seating.
     improve(edit seating, site, held, options.swap_reach)
+    improve(edit seating, site, pins, options.swap_reach, Allowance { homes, most: allowance })
     Gallery.of(seating, site)
   }
 

@@ -395,22 +395,31 @@ fn plain_gain(
 test "a large gallery has no swap left within reach that would lower the total" (seed: Int) {
   set_time_limit(120s)
   asked = large_request(seed)
-  (gallery, rounding) = (asked.run(), asked.rounding())
+  expect useful_swaps(asked, asked.run()).is_empty()
+}
+
+// The pairs of unpinned items within reach whose swap would lower the total by more than rounding.
+fn useful_swaps(asked: Request, gallery: Gallery) -> List<(Int, Int)> {
+  rounding = asked.rounding()
   var sides = Map.of(gallery.seats, cell => (cell, List<Cell>()))
   for (a, b), _ in plain_borders(asked, gallery.seats) {
     sides[a].push(b)
     sides[b].push(a)
   }
 
-  loose = gallery.seats.filter(cell => not asked.pins.any(pin => pin.cell == cell))
-  for i, a in loose {
-    for b in loose[..i] {
+  loose = List.filled_by(asked.items.size, item => item).filter(item => not asked.is_pinned(item))
+  var useful = List<(Int, Int)>()
+  for done, i in loose {
+    for j in loose[..done] {
+      (a, b) = (gallery.seats[i], gallery.seats[j])
       if max((a.column - b.column).abs(), (a.row - b.row).abs()) <= asked.options.swap_reach {
         // A gain of 24 steps isn't taken, and each of its 24 differences may be off by half a step.
-        expect plain_gain(asked, gallery, sides, a, b) <= 36.0 * rounding
+        if not plain_gain(asked, gallery, sides, a, b) <= 36.0 * rounding { useful.push((i, j)) }
       }
     }
   }
+
+  useful
 }
 
 test "three kinds of identical items keep apart when there's room" {
@@ -478,7 +487,7 @@ test "a newcomer sits beside its lookalike, and not in a lonely cell" {
 }
 
 test "a removed item leaves a gap" {
-  updated = update(numbers([0, 20]), row_of(3), [at(0, 0), at(2, 0)])
+  updated = update(numbers([0, 20]), row_of(3), [at(0, 0), at(2, 0)], allowance: each(0, 5))
   expect picture(updated.gallery, [0, 20]) == "0 . 20"
   expect updated.gallery.borders.is_empty() and updated.moves.is_empty()
 }
@@ -551,8 +560,10 @@ fn Request.with_past(self, seed: Int) -> Change {
   Change { asked: self, earlier }
 }
 
-fn Change.run(self) -> Update {
-  update(@asked.items, @asked.grid, @earlier, @asked.pins, @asked.options)
+type Few = Int where 0 <= it <= 8
+
+fn Change.run(self, allowance: MoveCount = 0) -> Update {
+  update(@asked.items, @asked.grid, @earlier, @asked.pins, @asked.options, allowance)
 }
 
 fn Request.is_pinned(self, item: Int) -> Bool { @pins.any(pin => pin.item == item) }
@@ -574,13 +585,17 @@ test "with no allowance, every settled item keeps its cell" (sketch: Sketch, see
   expect change.settled().all(item => seats[item] == change.earlier[item])
 }
 
-test "an updated gallery keeps the rules of a fresh one" (sketch: Sketch, seed: Int) {
+test "an updated gallery keeps the rules of a fresh one" (
+  sketch: Sketch,
+  seed: Int,
+  allowance: Few,
+) {
   change = sketch.request().with_past(seed)
-  (asked, gallery) = (change.asked, change.run().gallery)
+  (asked, gallery) = (change.asked, change.run(allowance).gallery)
   expect_everyone_seated(asked, gallery)
   expect_plain_borders(asked, gallery)
   repeated = Request { ..asked, pins: asked.pins.reversed() + asked.pins }
-  expect Change { ..change, asked: repeated }.run().gallery.seats == gallery.seats
+  expect Change { ..change, asked: repeated }.run(allowance).gallery.seats == gallery.seats
 }
 
 fn Change.plain_moves(self, seats: [Cell]) -> List<Move> {
@@ -595,16 +610,20 @@ fn Change.plain_moves(self, seats: [Cell]) -> List<Move> {
     .filter(move => move.from != move.to)
 }
 
-test "the moves are exactly the items that moved" (sketch: Sketch, seed: Int) {
+test "the moves are exactly the items that moved" (sketch: Sketch, seed: Int, allowance: Few) {
   change = sketch.request().with_past(seed)
-  updated = change.run()
+  updated = change.run(allowance)
   expect updated.moves == change.plain_moves(updated.gallery.seats)
 }
 
-test "if no item is settled, an update arranges afresh" (sketch: Sketch, seed: Int) {
+test "if no item is settled, an update arranges afresh" (
+  sketch: Sketch,
+  seed: Int,
+  allowance: Few,
+) {
   var change = sketch.request().with_past(seed)
   for item in change.settled() { change.earlier[item] = none }
-  (updated, fresh) = (change.run().gallery, change.asked.run())
+  (updated, fresh) = (change.run(allowance).gallery, change.asked.run())
   expect updated.seats == fresh.seats and updated.borders == fresh.borders
 }
 
@@ -672,4 +691,75 @@ test "nothing is trained unless the newcomers outnumber the settled items" {
   (values, pins) = ([0, 100, 99, 1, 50], [Pin { item: 4, cell: at(3, 0) }])
   updated = update(numbers(values), row_of(6), earlier, pins, Options { rounds: Int.max_value() })
   expect picture(updated.gallery, values) == "0 1 . 50 99 100"
+}
+
+test "each move that's allowed can make the gallery smoother" {
+  values = [0, 20, 30, 10]
+  earlier: List<Cell?> = [at(0, 0), at(1, 0), at(2, 0), none]
+  strict = update(numbers(values), row_of(4), earlier)
+  expect picture(strict.gallery, values) == "0 20 30 10"
+  expect strict.gallery.total_difference() == 50.0 and strict.moves.is_empty()
+
+  one = update(numbers(values), row_of(4), earlier, allowance: 1)
+  expect picture(one.gallery, values) == "0 10 30 20" and one.gallery.total_difference() == 40.0
+  expect one.moves == [Move { item: 1, from: at(1, 0), to: at(3, 0), is_forced: false }]
+
+  more = update(numbers(values), row_of(4), earlier, allowance: each(2, Int.max_value()))
+  expect more.gallery.total_difference() == 30.0 and more.moves.size == 2
+}
+
+test "an edited item stays unless there's an allowance, and swaps keep to their reach" {
+  values = [0, 20, 10, 30]
+  earlier: List<Cell?> = [at(0, 0), at(1, 0), at(2, 0), at(3, 0)]
+  (allowance, swap_reach, row) =
+    each((0, 1, "0 20 10 30"), (1, 1, "0 20 10 30"), (2, 0, "0 20 10 30"), (2, 1, "0 10 20 30"))
+  updated = update(numbers(values), row_of(4), earlier, [], Options { swap_reach }, allowance)
+  expect picture(updated.gallery, values) == row
+}
+
+test "an allowance only adds swaps that lower the total" (
+  sketch: Sketch,
+  seed: Int,
+  allowance: Few,
+) {
+  change = sketch.request().with_past(seed)
+  (before, after) = (change.run().gallery.seats, change.run(allowance).gallery.seats)
+  expect before == after or plain_total(change.asked, after) < plain_total(change.asked, before)
+  expect Set.of(before) == Set.of(after)
+}
+
+fn Change.expect_allowance_used_up(self, allowance: MoveCount) {
+  gallery = @run(allowance).gallery
+  settled = @settled()
+  expect settled.count(item => gallery.seats[item] != @earlier[item]) <= allowance
+  for (i, j) in useful_swaps(@asked, gallery) {
+    var swapped = copy gallery.seats
+    swapped.swap(i, j)
+    expect settled.count(item => swapped[item] != @earlier[item]) > allowance
+  }
+}
+
+test "the allowance holds, and no useful swap is left that fits it" (
+  sketch: Sketch,
+  seed: Int,
+  reach: Reach,
+) {
+  change = sketch.request().with_reach(reach).with_past(seed)
+  for allowance in 0..=8 { change.expect_allowance_used_up(allowance) }
+}
+
+test "a large update keeps to its allowance, and leaves no useful swap that fits" (seed: Int) {
+  set_time_limit(120s)
+  change = large_request(seed).with_past(seed)
+  var rng = random.new(seed)
+  change.expect_allowance_used_up(rng.below(change.earlier.size + 1))
+}
+
+test "updating with nothing changed gives the same gallery" (sketch: Sketch, allowance: Few) {
+  asked = sketch.request()
+  before = asked.run()
+  updated = Change { asked, earlier: before.seats.map(cell => cell) }.run(allowance)
+  expect updated.gallery.seats == before.seats and updated.gallery.borders == before.borders
+  expect updated.gallery.total_difference() == before.total_difference()
+  expect updated.moves.is_empty()
 }

@@ -1,8 +1,9 @@
-// Improves a seating by swapping pairs of items, until no swap within reach would lower the total
-// difference between neighbors.
+// Improves a seating by swapping pairs of items, until no swap that's within reach and fits the
+// allowance would lower the total difference between neighbors.
 
 part proofs/swaps
 
+import ./allowance { Allowance }
 import ./features { unmeasurable }
 import ./grid { Cell, Grid, max_neighbors }
 import ./request { Pin }
@@ -10,8 +11,15 @@ import ./seating { Seating }
 import ./site { Site }
 
 // Two items are within reach if they're at most `reach` columns and `reach` rows apart.
-internal fn improve(edit seating: Seating, site: Site, pins: [Pin], reach: Size) {
+internal fn improve(
+  edit seating: Seating,
+  site: Site,
+  pins: [Pin],
+  reach: Size,
+  allowance: Allowance = Allowance {},
+) {
   proved require seating.is_complete(site.features.count, site.grid, pins)
+  proved require allowance.used_by(seating) == 0 and allowance.most >= 0
   claim seating.is_complete(site.features.count, site.grid, pins)
   claim never panics except [unmeasurable]
   claim terminates
@@ -25,6 +33,9 @@ internal fn improve(edit seating: Seating, site: Site, pins: [Pin], reach: Size)
     is_near(site.grid.cell_at(a), site.grid.cell_at(b), reach)
   }
 
+  // No more items end up away from home than are allowed.
+  claim allowance.used_by(seating) <= allowance.most
+
   grid = site.grid
 
   // An empty cell takes no part in swaps. It differs from nothing, so the total would be lowest
@@ -32,30 +43,38 @@ internal fn improve(edit seating: Seating, site: Site, pins: [Pin], reach: Size)
   movable = seating.movable_cells(grid, pins)
 
   // What a swap would gain only changes when one of its cells or their neighbors does, so a cell
-  // that has tried all its partners is settled until then.
-  var settled = List.filled(movable.size, false)
-  while settled.has(false) {
+  // that has tried all its partners is done until then.
+  var done = List.filled(movable.size, false), away = 0
+  while done.has(false) {
     invariant seating.is_complete(site.features.count, grid, pins)
     invariant seating.fills_same_cells(old seating)
+    invariant away == allowance.used_by(seating) and away <= allowance.most
 
-    // Each pass either lowers the total, or leaves every cell settled.
-    decreases site.total(seating) + Int(settled.has(false))
+    // Each pass either lowers the total, or leaves every cell done.
+    decreases site.total(seating) + Int(done.has(false))
 
     spec total = site.total(seating)
     for a in 0..movable.size {
       invariant site.total(seating) < total
-        or (site.total(seating) == total and every cell in 0..a { settled[cell] })
+        or (site.total(seating) == total and every cell in 0..a { done[cell] })
 
-      if replace(edit settled[a], true) or not movable[a] { continue }
+      if replace(edit done[a], true) or not movable[a] { continue }
       for b in within_reach(grid, grid.cell_at(a), reach) {
         invariant seating.is_complete(site.features.count, grid, pins)
         invariant seating.fills_same_cells(old seating)
+        invariant away == allowance.used_by(seating) and away <= allowance.most
 
-        if a != b and movable[b] and swap_if_better(edit seating, site, a, b) {
+        if a == b or not movable[b] { continue }
+        cost = allowance.cost_of_swap(seating, a, b)
+        if away + cost <= allowance.most and swap_if_better(edit seating, site, a, b) {
+          away += cost
           for changed in [a, b] {
-            settled[changed] = false
-            for neighbor in site.neighbors[changed] { settled[neighbor] = false }
+            done[changed] = false
+            for neighbor in site.neighbors[changed] { done[neighbor] = false }
           }
+
+          // An item that's back home makes room for swaps that didn't fit, anywhere on the grid.
+          if cost < 0 { done = List.filled(movable.size, false) }
         }
       }
     }

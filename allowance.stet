@@ -1,0 +1,29 @@
+// The limit on how many settled items an update's swaps may take away from their earlier cells.
+
+import ./seating { Seating }
+
+// `homes` has the earlier cell of each settled item. No other item ever counts, so with no homes,
+// every swap fits.
+internal data Allowance { homes: List<Int?> = [], most: Int = 0 }
+
+// How many items are away from home.
+internal spec fn Allowance.used_by(self, seating: Seating) -> Int {
+  range_list(0, seating.seats.size).count(item => @is_away(item, seating.seats[item]))
+}
+
+// How many more would be away if the items in two cells changed places. It's negative if the swap
+// brings more home than it takes away.
+internal fn Allowance.cost_of_swap(self, seating: Seating, a: Int, b: Int) -> Int {
+  proved require 0 <= a < seating.occupants.size and 0 <= b < seating.occupants.size
+
+  @cost_of_move(seating.occupants[a], a, b) + @cost_of_move(seating.occupants[b], b, a)
+}
+
+fn Allowance.cost_of_move(self, occupant: Int?, from: Int, to: Int) -> Int {
+  item = occupant else return 0
+  Int(@is_away(item, to)) - Int(@is_away(item, from))
+}
+
+fn Allowance.is_away(self, item: Int, seat: Int?) -> Bool {
+  0 <= item < @homes.size and @homes[item] is some(home) and seat != home
+}
