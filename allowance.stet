@@ -1,5 +1,7 @@
 // The limit on how many settled items an update's swaps may take away from their earlier cells.
 
+part proofs/allowance
+
 import ./seating { Seating }
 
 // `homes` has the earlier cell of each settled item. No other item ever counts, so with no homes,
@@ -15,6 +17,7 @@ internal spec fn Allowance.used_by(self, seating: Seating) -> Int {
 // brings more home than it takes away.
 internal fn Allowance.cost_of_swap(self, seating: Seating, a: Int, b: Int) -> Int {
   proved require 0 <= a < seating.occupants.size and 0 <= b < seating.occupants.size
+  claim -2 <= result <= 2
 
   @cost_of_move(seating.occupants[a], a, b) + @cost_of_move(seating.occupants[b], b, a)
 }
@@ -24,6 +27,6 @@ fn Allowance.cost_of_move(self, occupant: Int?, from: Int, to: Int) -> Int {
   Int(@is_away(item, to)) - Int(@is_away(item, from))
 }
 
-fn Allowance.is_away(self, item: Int, seat: Int?) -> Bool {
+internal fn Allowance.is_away(self, item: Int, seat: Int?) -> Bool {
   0 <= item < @homes.size and @homes[item] is some(home) and seat != home
 }

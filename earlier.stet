@@ -92,10 +92,37 @@ internal spec fn are_homes(homes: [Int?], earlier: [Cell?], grid: Grid, pins: [P
 }
 
 // The caller's pins, and one more to hold each settled item at home.
-internal fn with_settled_pinned(pins: [Pin], homes: [Int?], grid: Grid) -> List<Pin> {
+internal fn with_settled_pinned(
+  pins: [Pin],
+  earlier: [Cell?],
+  homes: [Int?],
+  grid: Grid,
+) -> List<Pin> {
+  proved require could_have_been(earlier, homes.size) and are_homes(homes, earlier, grid, pins)
+  proved require pins_can_hold(homes.size, grid, pins)
+  claim pins_can_hold(homes.size, grid, result)
+  claim every pin in pins { result.has(pin) }
+  claim every item, home in homes {
+    if home is not none and earlier[item] is some(cell) { result.has(Pin { item, cell }) }
+  }
+
   var held = copy pins
   for item, home in homes {
-    if home is some(cell) { held.push(Pin { item, cell: grid.cell_at(cell) }) }
+    invariant every pin in held {
+      pins.has(pin)
+        or (0 <= pin.item < item
+          and earlier[pin.item] == pin.cell
+          and is_settled(pin.item, earlier, grid, pins))
+    }
+
+    invariant every pin in pins { held.has(pin) }
+    invariant every seen in 0..item {
+      if homes[seen] is not none and earlier[seen] is some(cell) {
+        held.has(Pin { item: seen, cell })
+      }
+    }
+
+    if home is not none and earlier[item] is some(cell) { held.push(Pin { item, cell }) }
   }
 
   held

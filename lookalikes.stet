@@ -109,8 +109,8 @@ pub fn arrange(
 // Arranges today's items so that they stay where they were. `earlier` has each item's earlier cell,
 // or none for a new item. An item is settled if it isn't pinned, and its earlier cell is open and
 // has no pin on it. The other unpinned items are newcomers, and take free cells near their
-// lookalikes.
-// To make the gallery smoother, swaps may leave up to `allowance` settled items in other cells.
+// lookalikes. To make the gallery smoother, swaps may leave up to `allowance` settled items in
+// other cells.
 pub fn update(
   items: [List<F64>],
   grid: Grid,
@@ -142,7 +142,15 @@ pub fn update(
   claim if succeeds { result.gallery.has_borders_of(Features.of(items)) }
   claim if succeeds { result.gallery.has_total_of(Features.of(items)) }
 
-  // If no item is settled, it's the one that arranging afresh gives.
+  // Once the newcomers are seated, swaps only lower the total, and the same cells stay filled.
+  claim if succeeds {
+    every seat_newcomers(_, _, _, _, _) returned seated {
+      Site.new(Features.of(items), grid).is_same_or_smoother(seated, result.gallery.seating)
+        and result.gallery.seating.fills_same_cells(seated)
+    }
+  }
+
+  // If no item is settled, the gallery is the one that arranging afresh gives.
   claim if succeeds and every item in 0..items.size { not is_settled(item, earlier, grid, pins) } {
     identical(result.gallery, arrange(items, grid, pins, options))
   }
@@ -166,20 +174,34 @@ pub fn update(
   check_earlier(earlier, items.size)
   homes = homes_of(earlier, grid, pins)
   settled_count = homes.count(home => home is not none)
+  limit = Allowance { homes, most: allowance }
   gallery = if settled_count == 0 {
     arrange(items, grid, pins, options)
   } else {
     features = Features.of(items)
     site = Site.new(features, grid)
-    held = with_settled_pinned(pins, homes, grid)
+    held = with_settled_pinned(pins, earlier, homes, grid)
     var seating = seat_newcomers(site, held, settled_count, options.rounds, options.seed)
 
     // The newcomers swap among themselves first, so every allowance starts from the same seating.
     improve(edit seating, site, held, options.swap_reach)
-    improve(edit seating, site, pins, options.swap_reach, Allowance { homes, most: allowance })
+    improve(edit seating, site, pins, options.swap_reach, limit)
     Gallery.of(seating, site)
   }
 
+  // No more are away from home than were allowed, and those are the settled items that moved.
+  prove limit.used_by(gallery.seating) <= allowance by {
+    count_range(range_list(0, items.size), item => limit.is_away(item, gallery.seating.seats[item]))
+    prove if settled_count == 0 {
+      every home in homes { home is none }
+    }
+  }
+
+  proof count_same(
+    range_list(0, items.size),
+    item => is_settled(item, earlier, grid, pins) and earlier[item] != gallery.seats[item],
+    item => limit.is_away(item, gallery.seating.seats[item]),
+  )
   moves = list_moves(earlier, homes, gallery.seats)
   Update { gallery, moves }
 }

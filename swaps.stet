@@ -3,7 +3,7 @@
 
 part proofs/swaps
 
-import ./allowance { Allowance }
+import ./allowance { Allowance, cost_is_right }
 import ./features { unmeasurable }
 import ./grid { Cell, Grid, max_neighbors }
 import ./request { Pin }
@@ -48,7 +48,10 @@ internal fn improve(
   while done.has(false) {
     invariant seating.is_complete(site.features.count, grid, pins)
     invariant seating.fills_same_cells(old seating)
-    invariant away == allowance.used_by(seating) and away <= allowance.most
+    invariant site.is_same_or_smoother(old seating, seating)
+    invariant away == allowance.used_by(seating)
+      and 0 <= away <= seating.seats.size
+      and away <= allowance.most
 
     // Each pass either lowers the total, or leaves every cell done.
     decreases site.total(seating) + Int(done.has(false))
@@ -62,11 +65,16 @@ internal fn improve(
       for b in within_reach(grid, grid.cell_at(a), reach) {
         invariant seating.is_complete(site.features.count, grid, pins)
         invariant seating.fills_same_cells(old seating)
-        invariant away == allowance.used_by(seating) and away <= allowance.most
+        invariant site.is_same_or_smoother(old seating, seating)
+        invariant away == allowance.used_by(seating)
+          and 0 <= away <= seating.seats.size
+          and away <= allowance.most
 
         if a == b or not movable[b] { continue }
         cost = allowance.cost_of_swap(seating, a, b)
+        spec was = seating
         if away + cost <= allowance.most and swap_if_better(edit seating, site, a, b) {
+          proof cost_is_right(allowance, was, seating, a, b)
           away += cost
           for changed in [a, b] {
             done[changed] = false

@@ -1,0 +1,29 @@
+// Why the two swapped items are enough to tell how many are away after a swap.
+part of allowance
+
+internal proof fn cost_is_right(allowance: Allowance, was: Seating, now: Seating, a: Int, b: Int) {
+  require a != b, 0 <= a < was.occupants.size, 0 <= b < was.occupants.size
+  require was.occupants[a] is not none, was.occupants[b] is not none
+  require now.seats.size == was.seats.size
+  require every item, seat in was.seats {
+    now.seats[item] == if seat == a { b } else if seat == b { a } else { seat }
+  }
+
+  claim allowance.used_by(now) == allowance.used_by(was) + allowance.cost_of_swap(was, a, b)
+
+  if was.occupants[a] is some(first) and was.occupants[b] is some(second) {
+    items = range_list(0, was.seats.size)
+    count_differs_at(
+      items,
+      first,
+      item => allowance.is_away(item, was.seats[item]),
+      item => allowance.is_away(item, if item == first { b } else { was.seats[item] }),
+    )
+    count_differs_at(
+      items,
+      second,
+      item => allowance.is_away(item, if item == first { b } else { was.seats[item] }),
+      item => allowance.is_away(item, now.seats[item]),
+    )
+  }
+}
