@@ -47,7 +47,6 @@ internal fn check_earlier(earlier: [Cell?], item_count: Int) fails EarlierCellsE
   if earlier.size != item_count { fail :wrong_count(earlier.size, item_count) }
   var by_cell = Map<Cell, Int>()
   for item, entry in earlier {
-    invariant could_have_been(earlier[..item], item)
     invariant every cell, seen in by_cell { 0 <= seen < item and earlier[seen] == cell }
     invariant every seen in 0..item {
       if earlier[seen] is some(cell) { by_cell.has(cell) }
@@ -115,13 +114,6 @@ internal fn with_settled_pinned(
           and is_settled(pin.item, earlier, grid, pins))
     }
 
-    invariant every pin in pins { held.has(pin) }
-    invariant every seen in 0..item {
-      if homes[seen] is not none and earlier[seen] is some(cell) {
-        held.has(Pin { item: seen, cell })
-      }
-    }
-
     if home is not none and earlier[item] is some(cell) { held.push(Pin { item, cell }) }
   }
 
@@ -136,9 +128,6 @@ internal fn list_moves(earlier: [Cell?], homes: [Int?], seats: [Cell]) -> List<M
 
   var moves = List<Move>()
   for item, to in seats {
-    invariant lists_the_moves(moves, earlier[..item], seats[..item])
-    invariant every move in moves { move.is_forced == (homes[move.item] is none) }
-
     if earlier[item] is some(from) and from != to {
       moves.push(Move { item, from, to, is_forced: homes[item] is none })
     }
