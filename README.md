@@ -1,6 +1,6 @@
 # lookalikes
 
-Arranges items on a grid of squares or hexagons so that similar ones sit together, for a picker of swatches, icons or sounds. It trains a self-organizing map on the items, seats them one per cell, and improves the seating by swaps. You can pin items and block cells.
+Arranges items on a grid of squares or hexagons so that similar ones sit together, for a picker of swatches, icons or sounds. It trains a self-organizing map on the items, seats them one per cell, and improves the seating by swaps. You can pin items and block cells, and later update the gallery without shuffling it.
 
 ## Using it
 
@@ -35,6 +35,7 @@ Two items differ by the straight-line distance between their lists, so scale eac
 |-|-|
 | `Grid.new(shape, columns, rows, blocked)` | A `:square` grid, with four neighbors to a cell, or a `:hexagonal` one, with six. Odd rows of hexagons are shifted right. |
 | `arrange(items, grid, pins, options)` | A `Gallery`. It fails if there are more items than open cells, if features aren't finite or the lists differ in length, or if a pin can't hold. |
+| `update(items, grid, earlier, pins, options, allowance)` | An `Update`, with a `gallery` and its `moves`. See "Updating a gallery". |
 | `gallery.seats[item]`, `gallery.item_at(cell)` | The seating, in either direction. An item is its position in your list. |
 | `gallery.borders`, `gallery.sharpest_borders(n)` | Each pair of neighboring items with their difference, largest first, or up to `n` of the largest. |
 | `gallery.total_difference()` | The sum over all the borders. With the same cells filled, lower is smoother. |
@@ -43,12 +44,56 @@ Two items differ by the straight-line distance between their lists, so scale eac
 
 `Options` has a `seed` (0), the `rounds` of training (20), and `swap_reach` (3), which is how many columns and rows apart two swapped items may be. The result is a good arrangement and seldom the best possible, so it can pay to try a few seeds. Spare cells end up as gaps among the items, and with many to spare, few items touch at all. Each seed leaves other gaps, so a lower total may then only mean fewer borders. For a gallery with no gaps, block the cells that you don't need.
 
-`rounds` has to be at least 1, and `swap_reach` and the `n` of `sharpest_borders` from 0 to 2^56. Their types say so, and any other number panics where you pass it.
+`rounds` has to be at least 1, `allowance` at least 0, and `swap_reach` and the `n` of `sharpest_borders` from 0 to 2^56. Their types say so, and any other number panics where you pass it.
 
 The demo draws a picker of 300 colors, with its sharpest borders:
 
     stet build demo/main.stet -o tmp/demo
     tmp/demo hexagonal > tmp/picker.svg
+
+## Updating a gallery
+
+To add, remove or edit items, or change the grid, while the rest stay put, give `update` each item's earlier cell, or none if it's new. Leave out the items that you removed. An item's position in the list may change, so save its cell under a name of your own:
+
+```stet
+import io
+import json
+import me/lookalikes { Cell, Gallery, Grid }
+
+fn save_seats(names: [Text], gallery: Gallery) {
+  var seats = Map<Text, (Int, Int)>()
+  for item, cell in gallery.seats { seats[names[item]] = (cell.column, cell.row) }
+  io.save("seats.json", json.encode(seats))
+}
+
+// Each item's saved cell, or none if it's new.
+fn load_seats(names: [Text]) -> List<Cell?> {
+  seats = json.decode<Map<Text, (Int, Int)>>(io.read("seats.json"))
+  names.map(name => seats.get(name).map(((column, row)) => Cell { column, row }))
+}
+
+fn main() {
+  grid = Grid.new(:square, 4, 1)
+  first = lookalikes.arrange([[0.0], [0.4], [0.8], [1.0]], grid)
+  save_seats(["black", "slate", "silver", "white"], first)
+
+  // Later, silver has been removed, and charcoal is new.
+  names: List<Text> = ["black", "charcoal", "slate", "white"]
+  items: List<List<F64>> = [[0.0], [0.2], [0.4], [1.0]]
+  updated = lookalikes.update(items, grid, load_seats(names), allowance: 1)
+  for move in updated.moves {
+    Console.print("{names[move.item]} moves from {move.from} to {move.to}")
+  }
+
+  save_seats(names, updated.gallery)
+}
+```
+
+- **Who stays.** A pinned item goes to its pin. Any other is *settled* if its earlier cell is open and has no pin on it, even if its features have changed. The rest are *newcomers*, so an earlier cell that's now blocked, pinned or outside the grid is no error. If no item is settled, you get the gallery that `arrange` gives.
+- **Newcomers** take free cells near their lookalikes. A lone one takes the cell whose neighboring items differ least from it on average. Cells with no neighboring item come last, and ties go by reading order.
+- **The allowance** is the most settled items that may end up in other cells. It's 0 if you leave it out. A larger one starts from the same seating and permits more swaps, so the same cells stay filled. It goes to the first useful swaps that are found, which needn't be the best.
+- **The moves** list each item that had an earlier cell and is now elsewhere, in item order. A `Move` has the `item`, `from`, `to` and `is_forced`, which means that the item wasn't settled.
+- **Failures.** It fails with an `ArrangeError` wherever `arrange` would. Otherwise it fails with an `EarlierCellsError` if there isn't one entry for each item, or else if two items give the same cell.
 
 ## Speed
 
@@ -62,9 +107,11 @@ Time grows with items × cells × features. These are from bench/main.stet, on o
 | 10,000 | 64 | 2 minutes |
 | 40,000 | 3 | 2 minutes |
 
+An update trains nothing unless its newcomers outnumber its settled items, and then it can take about as long as arranging. Adding one color to 9,999 takes about 0.03 s, by bench/update.stet.
+
 ## What's proved
 
-**Every call ends.** `arrange` ends on any input, and there's just one place where it could panic, which is under "What's checked at run time". `Grid.new`, a grid's methods, `item_at` and `sharpest_borders` never panic on arguments that fit their types. The proofs don't cover running out of memory, or say how long a call takes.
+**Every call ends.** `arrange` and `update` end on any input, and there's just one place where they could panic, which is under "What's checked at run time". `Grid.new`, a grid's methods, `item_at` and `sharpest_borders` never panic on arguments that fit their types. The proofs don't cover running out of memory, or say how long a call takes.
 
 **Grids**
 - The open cells are those inside the grid that you didn't block, and `capacity` is how many there are. `cells` lists each cell once, in reading order, and `neighbors` does the same for the open cells that share a side with yours.
@@ -75,27 +122,35 @@ Time grows with items × cells × features. These are from bench/main.stet, on o
 - `arrange` refuses just the faults listed above, and its error names one that the request has. Too many items comes first, then features, then pins. The errors' wording is only tested.
 - Training is given your `seed` and `rounds`. What it does with them is only tested.
 
-**The seating**
+**The seating,** fresh or updated
 - Every item gets exactly one open cell, no two share one, and `item_at` agrees with `seats`.
 - Every pinned item is in its pin's cell.
 
-**Swaps, borders and the total.** These proofs take the difference between two items as the package measures it, in whole steps of about a trillionth of the widest feature's range. That this is their straight-line distance, and converting it to your units, are only tested.
+**Swaps, borders and the total,** fresh or updated. These proofs take the difference between two items as the package measures it, in whole steps of about a trillionth of the widest feature's range. That this is their straight-line distance, and converting it to your units, are only tested.
 - A swap is kept only if it lowers the total difference over all pairs of neighboring items, and one that isn't kept changes nothing. One that's tried is kept if it gains more than a margin for rounding. That the margin is large enough, and that no useful swap goes untried, are only tested.
 - Swaps leave the empty cells where they were, and none is tried beyond your `swap_reach`.
 - `borders` has each pair of neighboring items once, with their difference, and nothing else. None follows a smaller one, and equal ones are in reading order.
 - `total_difference` is the sum of those borders' steps, converted once. It's the same total that the swaps lower.
 - `sharpest_borders(n)` gives at most `n` of the borders that have a difference, in order, and leaves out no sharper one. It gives all `n` if there are that many, provided that no difference is NaN, which is only tested.
 
+**Updates**
+- No more settled items end up away from their earlier cells than your allowance, so with 0, none does.
+- `moves` has exactly the items that had an earlier cell and are now elsewhere, in item order, with both cells. A move is forced just when its item wasn't settled.
+- If no item is settled, the gallery is the one that `arrange` gives.
+- `update` refuses just the faults listed above, in that order, and its error names one that the request has. No training starts for an update that's refused, and any other training is given your `seed` and `rounds`.
+
 ## What's checked at run time
 
-Each time that two items are measured, the number of steps is checked to fit in an integer, and `arrange` panics if it doesn't. Features are first scaled to lie between -1 and 1, so that should take some 2^44 features to an item. The prover can't follow the scaling, so it's only tested, on generated features and those at the edges of a float's range.
+Each time that two items are measured, the number of steps is checked to fit in an integer, and `arrange` or `update` panics if it doesn't. Features are first scaled to lie between -1 and 1, so that should take some 2^44 features to an item. The prover can't follow the scaling, so it's only tested, on generated features and those at the edges of a float's range.
 
 ## What's only tested
 
 - Differences are straight-line distances. The borders and the total are compared with a plain model, on generated galleries of up to 400 cells and 40 features.
-- When the swaps end, no swap of two unpinned items within reach would lower the total by more than rounding.
+- When the swaps end, no swap of two unpinned items within reach would lower the total by more than rounding, unless it would go over an update's allowance.
+- Which free cells newcomers take. A lone one's is compared with a plain model. Adding 20 random colors to 200, or 200 to 20, leaves the mean difference at a border at most 1.2 times a fresh gallery's, over ten draws.
+- A larger allowance starts from the gallery that 0 gives, and updating a fresh gallery with nothing changed gives it back.
 - The auction that seats the items settles by itself. It's proved to end because it holds at most 21 sales, of at most 1,000 bids for each item. If the last were cut short, the gallery would be valid, but rougher.
-- The same request gives the same gallery, however its pins are listed. The compiler does check that `arrange` uses no clock, outside randomness or other port.
+- The same request gives the same gallery, however its pins are listed. The compiler does check that `arrange` and `update` use no clock, outside randomness or other port.
 - Another seed, or another number of rounds, gives another arrangement of a gallery that's large enough.
-- Training and seating put similar items together, even if many are identical or one is far from the rest.
+- Training and seating put similar items together, even if many are identical or one is far from the rest. Most seeds gather a pinned item's lookalikes around it.
 - The points for drawing fit the grid.
