@@ -102,6 +102,12 @@ pub fn Grid.capacity(self) -> Int {
   @open.count(is_open => is_open)
 }
 
+internal fn Grid.block(edit self, index: Int) {
+  require 0 <= index < @open.size
+
+  @open[index] = false
+}
+
 // Every cell, blocked or not, in reading order.
 pub fn Grid.cells(self) -> List<Cell> {
   claim every cell: Cell { result.has(cell) == @has(cell) }

@@ -11,6 +11,7 @@ import ./earlier as earlier_cells {
 import ./features { Features, unmeasurable }
 import ./grid as grids
 import ./newcomers { seat_newcomers }
+import ./packing { without_spare_cells }
 import ./request { check_request }
 import ./seating { Seating }
 import ./site { Site }
@@ -35,6 +36,8 @@ pub data Options {
   rounds: Int where it >= 1 = 20,
   // How many columns and rows apart two items may be, for a swap to be tried. 0 turns swaps off.
   swap_reach: Size = 3,
+  // Whether items take the earliest open cells in reading order, so that spare cells come last.
+  packed: Bool = false,
 }
 
 // An item goes by its position in the list that was given to `arrange`.
@@ -99,8 +102,9 @@ pub fn arrange(
 
   check_request(items, grid, pins)
   features = Features.of(items)
-  models = train(features, grid, pins, options.rounds, options.seed)
-  var seating = seat_items(features, grid, pins, models)
+  room = if options.packed { without_spare_cells(grid, items.size, pins) } else { grid }
+  models = train(features, room, pins, options.rounds, options.seed)
+  var seating = seat_items(features, room, pins, models)
   site = Site.new(features, grid)
   improve(edit seating, site, pins, options.swap_reach)
   Gallery.of(seating, site)

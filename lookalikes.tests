@@ -275,7 +275,7 @@ test "each seed, and each number of rounds, gives an arrangement of its own" {
 
 test "the options that are left out are those that the README gives" {
   (items, grid) = (random_items(64, 3, 1), Grid.new(:square, 8, 8))
-  stated = Options { seed: 0, rounds: 20, swap_reach: 3 }
+  stated = Options { seed: 0, rounds: 20, swap_reach: 3, packed: false }
   expect Options {} == stated
   expect arrange(items, grid).seats == arrange(items, grid, [], stated).seats
 }
@@ -762,4 +762,86 @@ test "updating with nothing changed gives the same gallery" (sketch: Sketch, all
   expect updated.gallery.seats == before.seats and updated.gallery.borders == before.borders
   expect updated.gallery.total_difference() == before.total_difference()
   expect updated.moves.is_empty()
+}
+
+// Packed galleries
+
+const packed_options = Options { packed: true }
+
+fn Request.packed(self) -> Request {
+  Request { ..self, options: Options { ..@options, packed: true } }
+}
+
+test "packed items fill the first cells, and the spare ones are open and empty" {
+  grid = Grid.new(:square, 3, 2)
+  gallery = arrange(numbers([0, 10, 20, 30]), grid, options: packed_options)
+  expect Set.of(gallery.seats) == Set.of([at(0, 0), at(1, 0), at(2, 0), at(0, 1)])
+  expect gallery.borders.size == 3 and gallery.total_difference() == 30.0
+  for spare in [at(1, 1), at(2, 1)] {
+    expect gallery.grid.is_open(spare) and gallery.item_at(spare) is none
+  }
+
+  expect gallery.grid.capacity() == 6
+}
+
+test "packed items pass over a blocked cell" {
+  grid = Grid.new(:hexagonal, 3, 2, blocked: [at(1, 0)])
+  gallery = arrange(numbers([0, 10, 100]), grid, options: packed_options)
+  expect Set.of(gallery.seats) == Set.of([at(0, 0), at(2, 0), at(0, 1)])
+  expect gallery.seats[2] == at(2, 0)
+  expect gallery.borders.size == 1 and gallery.total_difference() == 10.0
+}
+
+test "a pin holds in a packed gallery, among the first cells or past them" {
+  values = [0, 10, 20]
+  first = arrange(numbers(values), row_of(6), [Pin { item: 2, cell: at(0, 0) }], packed_options)
+  expect picture(first, values) == "20 10 0 . . ." and first.total_difference() == 20.0
+  past = arrange(numbers(values), row_of(6), [Pin { item: 2, cell: at(4, 0) }], packed_options)
+  expect ["0 10 . . 20 .", "10 0 . . 20 ."].has(picture(past, values))
+}
+
+test "packing accepts no items, and refuses too many with the usual error" {
+  grid = Grid.new(:square, 3, 2)
+  empty = arrange([], grid, options: packed_options)
+  expect empty.seats.is_empty() and empty.borders.is_empty() and empty.grid.capacity() == 6
+  expect arrange(
+    numbers([1, 2, 3, 4, 5, 6, 7]),
+    grid,
+    options: packed_options,
+  ) fails :too_many_items(7, 6)
+}
+
+test "packed colors are about as smooth as when the spare cells are blocked by hand" {
+  set_time_limit(120s)
+  (grid, count) = (Grid.new(each(Shape.all), 16, 16), each(200, 60))
+  by_hand = Grid.new(grid.shape, 16, 16, blocked: grid.cells()[count..])
+  var packed_sum = 0.0, by_hand_sum = 0.0
+  for seed in 0..10 {
+    colors = random_items(count, 3, seed)
+    gallery = arrange(colors, grid, options: packed_options)
+    expect Set.of(gallery.seats) == Set.of(grid.cells()[..count])
+    packed_sum += gallery.total_difference()
+    by_hand_sum += arrange(colors, by_hand).total_difference()
+  }
+
+  expect packed_sum <= 1.1 * by_hand_sum
+}
+
+// The open cells that aren't taken, in reading order.
+fn Request.free_cells(self, taken: [Cell]) -> List<Cell> {
+  @grid.cells().filter(cell => @grid.is_open(cell) and not taken.has(cell))
+}
+
+test "a packed gallery fills its pins' cells and the earliest others" (sketch: Sketch) {
+  asked = sketch.request().packed()
+  gallery = asked.run()
+  pinned = asked.pins.map(pin => pin.cell)
+  earliest = asked.free_cells(pinned)
+  expect Set.of(gallery.seats) == Set.of(pinned + earliest[..asked.items.size - pinned.size])
+  expect gallery.grid == asked.grid
+  expect_everyone_seated(asked, gallery)
+  expect_plain_borders(asked, gallery)
+  expect useful_swaps(asked, gallery).is_empty()
+  repeated = Request { ..asked, pins: asked.pins.reversed() + asked.pins }
+  expect repeated.run().seats == gallery.seats
 }
