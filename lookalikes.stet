@@ -148,7 +148,7 @@ pub fn update(
 
   // Once the newcomers are seated, swaps only lower the total, and the same cells stay filled.
   claim if succeeds {
-    every seat_newcomers(_, _, _, _, _) returned seated {
+    every seat_newcomers(_, _, _, _, _, _) returned seated {
       Site.new(Features.of(items), grid).is_same_or_smoother(seated, result.gallery.seating)
         and result.gallery.seating.fills_same_cells(seated)
     }
@@ -185,7 +185,8 @@ pub fn update(
     features = Features.of(items)
     site = Site.new(features, grid)
     held = with_settled_pinned(pins, earlier, homes, grid)
-    var seating = seat_newcomers(site, held, settled_count, options.rounds, options.seed)
+    room = if options.packed { without_spare_cells(grid, items.size, held) } else { grid }
+    var seating = seat_newcomers(site, room, held, settled_count, options.rounds, options.seed)
 
     // The newcomers swap among themselves first, so every allowance starts from the same seating.
     improve(edit seating, site, held, options.swap_reach)

@@ -845,3 +845,52 @@ test "a packed gallery fills its pins' cells and the earliest others" (sketch: S
   repeated = Request { ..asked, pins: asked.pins.reversed() + asked.pins }
   expect repeated.run().seats == gallery.seats
 }
+
+test "a packed update's newcomer takes the earliest free cell, and not the one that suits it best" {
+  (values, grid) = ([0, 10, 20, 21], Grid.new(:square, 3, 2))
+  earlier: List<Cell?> = [at(0, 0), at(1, 0), at(2, 0), none]
+  (packed, cell, total) = each((true, at(0, 1), 41.0), (false, at(2, 1), 21.0))
+  updated = update(numbers(values), grid, earlier, [], Options { packed }, allowance: 0)
+  expect updated.gallery.seats[3] == cell and updated.gallery.total_difference() == total
+  expect updated.moves.is_empty()
+}
+
+test "with no allowance, a packed update's newcomers take the earliest free cells" (
+  sketch: Sketch,
+  seed: Int,
+) {
+  change = sketch.request().packed().with_past(seed)
+  (asked, gallery) = (change.asked, change.run().gallery)
+  held = asked.pins.map(pin => pin.cell) + change.settled().filter_map(item => change.earlier[item])
+  earliest = asked.free_cells(held)
+  expect Set.of(gallery.seats) == Set.of(held + earliest[..asked.items.size - held.size])
+  expect change.settled().all(item => gallery.seats[item] == change.earlier[item])
+}
+
+test "if no item is settled, a packed update arranges afresh" (
+  sketch: Sketch,
+  seed: Int,
+  allowance: Few,
+) {
+  var change = sketch.request().packed().with_past(seed)
+  for item in change.settled() { change.earlier[item] = none }
+  expect change.run(allowance).gallery.seats == change.asked.run().seats
+}
+
+test "colors that are added to a packed gallery are about as smooth as with cells blocked by hand" {
+  set_time_limit(120s)
+  (grid, kept) = (Grid.new(each(Shape.all), 16, 16), each(180, 20))
+  by_hand = Grid.new(grid.shape, 16, 16, blocked: grid.cells()[200..])
+  var packed_sum = 0.0, by_hand_sum = 0.0
+  for seed in 0..4 {
+    colors = random_items(200, 3, seed)
+    before = arrange(colors[..kept], grid, options: packed_options).seats
+    earlier = List.filled_by(200, item => before.get(item))
+    updated = update(colors, grid, earlier, options: packed_options)
+    expect Set.of(updated.gallery.seats) == Set.of(grid.cells()[..200]) and updated.moves.is_empty()
+    packed_sum += updated.gallery.total_difference()
+    by_hand_sum += update(colors, by_hand, earlier).gallery.total_difference()
+  }
+
+  expect packed_sum <= 1.1 * by_hand_sum
+}

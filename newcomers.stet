@@ -2,6 +2,7 @@
 
 import ./auction { is_free, seat_items, seat_pins, there_is_room }
 import ./features { unmeasurable }
+import ./grid { Grid }
 import ./request { Pin, pins_can_hold }
 import ./seating { Seating }
 import ./site { Site }
@@ -9,29 +10,31 @@ import ./training { train }
 
 // Each newcomer in turn takes the free cell where it fits best. That needs no training, and is as
 // smooth as a map while most items are settled. But a crowd would huddle around a few settled items
-// in no overall order, so it's seated as a fresh gallery is.
+// in no overall order, so it's seated as a fresh gallery is. `room` is the site's grid, with any
+// cells that they mustn't take blocked.
 internal fn seat_newcomers(
   site: Site,
+  room: Grid,
   held: [Pin],
   settled_count: Int,
   rounds: Int,
   seed: Int,
 ) -> Seating {
-  proved require site.features.count <= site.grid.capacity()
-  proved require pins_can_hold(site.features.count, site.grid, held)
-  claim result.is_complete(site.features.count, site.grid, held)
+  proved require room.open.size == site.grid.open.size and site.features.count <= room.capacity()
+  proved require pins_can_hold(site.features.count, room, held)
+  claim result.is_complete(site.features.count, room, held)
   claim never panics except [unmeasurable]
 
-  var seating = seat_pins(site.features.count, site.grid, held)
+  var seating = seat_pins(site.features.count, room, held)
   if seating.seats.count(seat => seat is none) > settled_count {
-    models = train(site.features, site.grid, held, rounds, seed)
-    return seat_items(site.features, site.grid, held, models)
+    models = train(site.features, room, held, rounds, seed)
+    return seat_items(site.features, room, held, models)
   }
 
   for item in 0..site.features.count {
     if seating.seats[item] is none {
-      proof there_is_room(seating, site.grid, item)
-      seating.seat(item, best_free_cell(seating, site, item))
+      proof there_is_room(seating, room, item)
+      seating.seat(item, best_free_cell(seating, site, room, item))
     }
   }
 
@@ -39,15 +42,14 @@ internal fn seat_newcomers(
 }
 
 // The free cell where the item's misfit is least. The first in reading order wins a tie.
-fn best_free_cell(seating: Seating, site: Site, item: Int) -> Int {
+fn best_free_cell(seating: Seating, site: Site, room: Grid, item: Int) -> Int {
   proved require site.fits(seating) and 0 <= item < site.features.count
-  proved require any cell in 0..site.grid.open.size { is_free(seating, site.grid, cell) }
-  claim 0 <= result < site.grid.open.size and is_free(seating, site.grid, result)
+  proved require room.open.size == site.grid.open.size
+  proved require any cell in 0..room.open.size { is_free(seating, room, cell) }
+  claim 0 <= result < room.open.size and is_free(seating, room, result)
   claim never panics except [unmeasurable]
 
-  free = List
-    .filled_by(site.grid.open.size, cell => cell)
-    .filter(cell => is_free(seating, site.grid, cell))
+  free = List.filled_by(room.open.size, cell => cell).filter(cell => is_free(seating, room, cell))
   misfits = free.map(cell => misfit(seating, site, item, cell))
   least = misfits.find_min_by(steps => steps) else panic("there's a free cell")
 
