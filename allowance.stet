@@ -1,4 +1,4 @@
-// The limit on how many settled items an update's swaps may take away from their earlier cells.
+// The limit on how many settled items an update may take away from their earlier cells.
 
 part proofs/allowance
 
@@ -11,6 +11,14 @@ internal data Allowance { homes: List<Int?> = [], most: Int = 0 }
 // How many items are away from home.
 internal spec fn Allowance.used_by(self, seating: Seating) -> Int {
   range_list(0, seating.seats.size).count(item => @is_away(item, seating.seats[item]))
+}
+
+internal fn Allowance.count_away(self, seating: Seating) -> Int {
+  claim result == @used_by(seating)
+
+  List
+    .filled_by(seating.seats.size, item => item)
+    .count(item => @is_away(item, seating.seats[item]))
 }
 
 // How many more would be away if the items in two cells changed places. It's negative if the swap

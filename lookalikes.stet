@@ -11,7 +11,7 @@ import ./earlier as earlier_cells {
 import ./features { Features, unmeasurable }
 import ./grid as grids
 import ./newcomers { seat_newcomers }
-import ./packing { without_spare_cells }
+import ./packing { close_gaps, without_spare_cells }
 import ./request { check_request }
 import ./seating { Seating }
 import ./site { Site }
@@ -113,8 +113,8 @@ pub fn arrange(
 // Arranges today's items so that they stay where they were. `earlier` has each item's earlier cell,
 // or none for a new item. An item is settled if it isn't pinned, and its earlier cell is open and
 // has no pin on it. The other unpinned items are newcomers, and take free cells near their
-// lookalikes. To make the gallery smoother, swaps may leave up to `allowance` settled items in
-// other cells.
+// lookalikes. Up to `allowance` settled items may end up in other cells. In a packed update, the
+// last ones move up into any gaps, and swaps that make the gallery smoother get what's left.
 pub fn update(
   items: [List<F64>],
   grid: Grid,
@@ -190,6 +190,9 @@ pub fn update(
 
     // The newcomers swap among themselves first, so every allowance starts from the same seating.
     improve(edit seating, site, held, options.swap_reach)
+
+    // The newcomers took the earliest free cells, so any item that moves up is a settled one.
+    if options.packed { close_gaps(edit seating, grid, pins, allowance) }
     improve(edit seating, site, pins, options.swap_reach, limit)
     Gallery.of(seating, site)
   }

@@ -894,3 +894,111 @@ test "colors that are added to a packed gallery are about as smooth as with cell
 
   expect packed_sum <= 1.1 * by_hand_sum
 }
+
+test "the last item moves up into a removed item's cell, and swaps follow" {
+  values = [0, 20, 30]
+  earlier: List<Cell?> = [at(0, 0), at(2, 0), at(3, 0)]
+  no_swaps = Options { packed: true, swap_reach: 0 }
+  moved_up = update(numbers(values), row_of(5), earlier, [], no_swaps, allowance: 5)
+  expect picture(moved_up.gallery, values) == "0 30 20 . ."
+  expect moved_up.gallery.total_difference() == 40.0
+  expect moved_up.moves == [Move { item: 2, from: at(3, 0), to: at(1, 0), is_forced: false }]
+
+  swapped = update(numbers(values), row_of(5), earlier, [], packed_options, allowance: 5)
+  expect picture(swapped.gallery, values) == "0 20 30 . ."
+  expect swapped.gallery.total_difference() == 30.0
+  expect swapped.moves == [
+    Move { item: 1, from: at(2, 0), to: at(1, 0), is_forced: false },
+    Move { item: 2, from: at(3, 0), to: at(2, 0), is_forced: false },
+  ]
+}
+
+test "moving up uses the allowance first, and a gap that it doesn't cover stays open" {
+  values = [0, 20, 30, 40]
+  earlier: List<Cell?> = [at(0, 0), at(3, 0), at(4, 0), at(5, 0)]
+  (allowance, row) =
+    each((0, "0 . . 20 30 40"), (1, "0 40 . 20 30 ."), (2, "0 40 30 20 . ."), (3, "0 20 30 40 . ."))
+  updated = update(numbers(values), row_of(6), earlier, [], packed_options, allowance)
+  expect picture(updated.gallery, values) == row and updated.moves.size == allowance
+}
+
+test "a newcomer fills a gap before any item moves up, and a pinned item never does" {
+  (values, pins) = ([0, 10, 20, 30], [Pin { item: 3, cell: at(6, 0) }])
+  earlier: List<Cell?> = [at(0, 0), none, at(4, 0), at(6, 0)]
+  allowance = each(1, Int.max_value())
+  updated = update(numbers(values), row_of(7), earlier, pins, packed_options, allowance)
+  expect picture(updated.gallery, values) == "0 10 20 . . . 30"
+  expect updated.moves == [Move { item: 2, from: at(4, 0), to: at(2, 0), is_forced: false }]
+}
+
+// A plain model of a packed update. The items whose cells are past those that a fresh gallery fills
+// have to move up, and the last of them go first.
+fn Change.plain_movers(self, allowance: MoveCount) -> List<Int> {
+  pinned = @asked.pins.map(pin => pin.cell)
+  spare = @asked.free_cells(pinned)[@asked.items.size - pinned.size..]
+  stragglers = spare.filter_map(cell => @settled().first_where(item => @earlier[item] == cell))
+  copy stragglers.last_items(min(allowance, stragglers.size))
+}
+
+fn Change.expect_packed(self, allowance: MoveCount) {
+  (updated, movers) = (@run(allowance), @plain_movers(allowance))
+  staying = @settled().filter(item => not movers.has(item)).filter_map(item => @earlier[item])
+  held = @asked.pins.map(pin => pin.cell) + staying
+  earliest = @asked.free_cells(held)
+  expect Set.of(updated.gallery.seats) == Set.of(held + earliest[..@earlier.size - held.size])
+  expect updated.gallery.grid == @asked.grid
+  expect updated.moves == @plain_moves(updated.gallery.seats)
+  expect_everyone_seated(@asked, updated.gallery)
+  @expect_allowance_used_up(allowance)
+}
+
+test "a packed update fills the plain model's cells, and keeps to its allowance" (
+  sketch: Sketch,
+  seed: Int,
+) {
+  change = sketch.request().packed().with_past(seed)
+  for allowance in [0, 1, 2, 3, 5, 24] {
+    change.expect_packed(allowance)
+    expect_plain_borders(change.asked, change.run(allowance).gallery)
+  }
+}
+
+test "a large packed update does too" (seed: Int) {
+  set_time_limit(120s)
+  change = large_request(seed).packed().with_past(seed)
+  var rng = random.new(seed)
+  change.expect_packed(rng.below(change.earlier.size / 4 + 1))
+}
+
+test "without swaps, only the last items move up, into cells after the newcomers'" (
+  sketch: Sketch,
+  seed: Int,
+  allowance: Few,
+) {
+  change = sketch.request().packed().with_reach(0).with_past(seed)
+  (unmoved, moved) = (change.run().gallery.seats, change.run(allowance).gallery.seats)
+  movers = change.plain_movers(allowance)
+  for item, cell in moved { expect (cell != unmoved[item]) == movers.has(item) }
+}
+
+test "a packed update's swaps only lower the total" (sketch: Sketch, seed: Int, allowance: Few) {
+  // With no newcomers, the seating that swaps start from is the one that a reach of 0 gives.
+  asked = sketch.request().packed()
+  var cells = asked.free_cells(asked.pins.map(pin => pin.cell)), rng = random.new(seed)
+  rng.shuffle(edit cells)
+  earlier =
+    List.filled_by(asked.items.size, item => if asked.is_pinned(item) { none } else { cells.pop() })
+  before = Change { asked: asked.with_reach(0), earlier }.run(allowance).gallery.seats
+  after = Change { asked, earlier }.run(allowance).gallery.seats
+  expect before == after or plain_total(asked, after) < plain_total(asked, before)
+  expect Set.of(before) == Set.of(after)
+}
+
+test "updating a packed gallery with nothing changed moves nothing" (
+  sketch: Sketch,
+  allowance: Few,
+) {
+  asked = sketch.request().packed()
+  before = asked.run().seats
+  expect Change { asked, earlier: before.map(cell => cell) }.run(allowance).gallery.seats == before
+}

@@ -19,7 +19,7 @@ internal fn improve(
   allowance: Allowance = Allowance {},
 ) {
   proved require seating.is_complete(site.features.count, site.grid, pins)
-  proved require allowance.used_by(seating) == 0 and allowance.most >= 0
+  proved require allowance.used_by(seating) <= allowance.most
   claim seating.is_complete(site.features.count, site.grid, pins)
   claim never panics except [unmeasurable]
   claim terminates
@@ -44,7 +44,7 @@ internal fn improve(
 
   // What a swap would gain only changes when one of its cells or their neighbors does, so a cell
   // that has tried all its partners is done until then.
-  var done = List.filled(movable.size, false), away = 0
+  var done = List.filled(movable.size, false), away = allowance.count_away(seating)
   while done.has(false) {
     invariant seating.is_complete(site.features.count, grid, pins)
     invariant seating.fills_same_cells(old seating)
