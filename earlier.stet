@@ -100,10 +100,7 @@ internal fn with_settled_pinned(
   proved require could_have_been(earlier, homes.size) and are_homes(homes, earlier, grid, pins)
   proved require pins_can_hold(homes.size, grid, pins)
   claim pins_can_hold(homes.size, grid, result)
-  claim every pin in pins { result.has(pin) }
-  claim every item, home in homes {
-    if home is not none and earlier[item] is some(cell) { result.has(Pin { item, cell }) }
-  }
+  claim holds_the_settled(result, earlier, grid, pins)
 
   var held = copy pins
   for item, home in homes {
@@ -118,6 +115,19 @@ internal fn with_settled_pinned(
   }
 
   held
+}
+
+// Whether `held` has the caller's pins, one on each settled item's earlier cell, and no others.
+internal spec fn holds_the_settled(held: [Pin], earlier: [Cell?], grid: Grid, pins: [Pin]) -> Bool {
+  (every pin in pins { held.has(pin) })
+    and (every item, entry in earlier {
+      if is_settled(item, earlier, grid, pins) and entry is some(cell) {
+        held.has(Pin { item, cell })
+      }
+    })
+    and every pin in held {
+      pins.has(pin) or (is_settled(pin.item, earlier, grid, pins) and earlier[pin.item] == pin.cell)
+    }
 }
 
 internal fn list_moves(earlier: [Cell?], homes: [Int?], seats: [Cell]) -> List<Move> {

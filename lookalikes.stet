@@ -2,6 +2,8 @@
 
 pub module
 
+part proofs/lookalikes
+
 import ./allowance { Allowance }
 import ./auction { seat_items }
 import ./borders { has_every_border, is_ranked, ranked_borders }
@@ -11,7 +13,7 @@ import ./earlier as earlier_cells {
 import ./features { Features, unmeasurable }
 import ./grid as grids
 import ./newcomers { seat_newcomers }
-import ./packing { close_gaps, without_spare_cells }
+import ./packing { full_room_is_packed, swaps_keep_packed, with_gaps_closed, without_spare_cells }
 import ./request { check_request }
 import ./seating { Seating }
 import ./site { Site }
@@ -90,6 +92,15 @@ pub fn arrange(
   // Every item has an open cell of its own, and pinned items are where they were put.
   claim if succeeds { result.seats_everyone(items.size, grid, pins) }
 
+  // In a packed gallery, only a pinned item comes after an empty cell.
+  claim if succeeds and options.packed {
+    every item in 0..items.size {
+      if result.has_gap_before(item) {
+        any pin in pins { pin.item == item }
+      }
+    }
+  }
+
   // The borders are those of the seating, and none is missing.
   claim if succeeds { result.has_borders_of(Features.of(items)) }
 
@@ -105,6 +116,7 @@ pub fn arrange(
   room = if options.packed { without_spare_cells(grid, items.size, pins) } else { grid }
   models = train(features, room, pins, options.rounds, options.seed)
   var seating = seat_items(features, room, pins, models)
+  proof if options.packed { full_room_is_packed(seating, room, grid, pins) }
   site = Site.new(features, grid)
   improve(edit seating, site, pins, options.swap_reach)
   Gallery.of(seating, site)
@@ -147,10 +159,18 @@ pub fn update(
   claim if succeeds { result.gallery.has_total_of(Features.of(items)) }
 
   // Once the newcomers are seated, swaps only lower the total, and the same cells stay filled.
-  claim if succeeds {
+  claim if succeeds and not options.packed {
     every seat_newcomers(_, _, _, _, _, _) returned seated {
       Site.new(Features.of(items), grid).is_same_or_smoother(seated, result.gallery.seating)
         and result.gallery.seating.fills_same_cells(seated)
+    }
+  }
+
+  // In a packed update, that's once the last items have moved up.
+  claim if succeeds {
+    every with_gaps_closed(_, _, _, _) returned closed {
+      Site.new(Features.of(items), grid).is_same_or_smoother(closed, result.gallery.seating)
+        and result.gallery.seating.fills_same_cells(closed)
     }
   }
 
@@ -164,6 +184,20 @@ pub fn update(
     range_list(0, items.size).count(item => {
       is_settled(item, earlier, grid, pins) and earlier[item] != result.gallery.seats[item]
     }) <= allowance
+  }
+
+  // In a packed gallery, no gap is left that a later item could have filled. That item is pinned,
+  // or else it's settled in its earlier cell, and to move it would go over the allowance.
+  claim if succeeds and options.packed {
+    every later in 0..items.size {
+      if result.gallery.has_gap_before(later) and every pin in pins { pin.item != later } {
+        is_settled(later, earlier, grid, pins)
+          and earlier[later] == result.gallery.seats[later]
+          and range_list(0, items.size).count(item => {
+            is_settled(item, earlier, grid, pins) and earlier[item] != result.gallery.seats[item]
+          }) == allowance
+      }
+    }
   }
 
   // The moves are exactly the items that moved, and those of settled items aren't forced.
@@ -187,13 +221,18 @@ pub fn update(
     held = with_settled_pinned(pins, earlier, homes, grid)
     room = if options.packed { without_spare_cells(grid, items.size, held) } else { grid }
     var seating = seat_newcomers(site, room, held, settled_count, options.rounds, options.seed)
+    proof if options.packed { full_room_is_packed(seating, room, grid, held) }
 
     // The newcomers swap among themselves first, so every allowance starts from the same seating.
     improve(edit seating, site, held, options.swap_reach)
+    prove if options.packed { packing.is_packed(seating, grid, held) }
+    proof held_are_home(seating, grid, pins, earlier, held, limit)
 
     // The newcomers took the earliest free cells, so any item that moves up is a settled one.
-    if options.packed { close_gaps(edit seating, grid, pins, allowance) }
+    if options.packed { seating = with_gaps_closed(seating, grid, pins, limit) }
+    spec closed = seating
     improve(edit seating, site, pins, options.swap_reach, limit)
+    proof if options.packed { swaps_keep_packed(closed, seating, grid, pins, limit) }
     Gallery.of(seating, site)
   }
 
@@ -210,6 +249,8 @@ pub fn update(
     item => is_settled(item, earlier, grid, pins) and earlier[item] != gallery.seats[item],
     item => limit.is_away(item, gallery.seating.seats[item]),
   )
+  prove gallery.seats_everyone(items.size, grid, pins)
+  proof if options.packed and settled_count > 0 { who_follows_gaps(gallery, pins, earlier, limit) }
   moves = list_moves(earlier, homes, gallery.seats)
   Update { gallery, moves }
 }
@@ -272,6 +313,13 @@ spec fn Gallery.seats_everyone(self, item_count: Int, grid: Grid, pins: [Pin]) -
     and every cell: Cell {
       if @item_at(cell) is some(item) { @seats.get(item) == cell }
     }
+}
+
+// Whether an open cell that's read before this item's is empty.
+spec fn Gallery.has_gap_before(self, item: Int) -> Bool {
+  @seats.get(item) is some(seat) and any cell: Cell {
+    @grid.is_open(cell) and @item_at(cell) is none and cell.is_read_before(seat)
+  }
 }
 
 spec fn Gallery.has_borders_of(self, features: Features) -> Bool {

@@ -1,0 +1,130 @@
+// Why a seating that fills the room is packed, and why swaps leave it so.
+part of packing
+
+// Whether the room is the grid with some of its last unpinned cells blocked.
+spec fn is_cut_from(room: Grid, grid: Grid, pins: [Pin]) -> Bool {
+  room.columns == grid.columns
+    and room.rows == grid.rows
+    and room.open.size == grid.open.size
+    and (every cell in 0..grid.open.size {
+      if room.open[cell] { grid.open[cell] }
+    })
+    and (every pin in pins { room.is_open(pin.cell) })
+    and every later in 0..grid.open.size {
+      every cell in 0..later {
+        if grid.open[cell] and not room.open[cell] and room.open[later] {
+          has_pin(grid, pins, later)
+        }
+      }
+    }
+}
+
+// The same, with so many blocked that the items and the pins leave no cell to spare.
+internal spec fn is_room_for(room: Grid, item_count: Int, grid: Grid, pins: [Pin]) -> Bool {
+  is_cut_from(room, grid, pins)
+    and (room.capacity() == item_count
+      or every cell in 0..grid.open.size { not room.open[cell] or has_pin(grid, pins, cell) })
+}
+
+// There are as many items as cells in the room, so they fill it.
+internal proof fn full_room_is_packed(seating: Seating, room: Grid, grid: Grid, pins: [Pin]) {
+  require is_room_for(room, seating.seats.size, grid, pins)
+  require seating.is_complete(seating.seats.size, room, pins)
+  claim seating.is_complete(seating.seats.size, grid, pins)
+  claim is_packed(seating, grid, pins)
+
+  if room.capacity() == seating.seats.size {
+    open_cells = range_list(0, room.open.size).filter(cell => room.open[cell])
+    prove open_cells.size == room.capacity()
+    prove every cell in 0..room.open.size {
+      if room.open[cell] { open_cells.has(cell) }
+    }
+
+    prove every item in 0..seating.seats.size { open_cells.has(seat_of(seating, item)) }
+    prove range_list(0, seating.seats.size).all_distinct(item => seat_of(seating, item))
+    pigeonhole(range_list(0, seating.seats.size), item => seat_of(seating, item), open_cells)
+    prove every cell in 0..room.open.size {
+      if room.open[cell] { open_cells.has(cell) and seating.occupants[cell] is not none }
+    }
+  }
+}
+
+// An item's cell, or -1.
+spec fn seat_of(seating: Seating, item: Int) -> Int {
+  if 0 <= item < seating.seats.size and seating.seats[item] is some(cell) { cell } else { -1 }
+}
+
+// Moving an item from its home to an empty cell uses one of the allowance.
+proof fn one_more_away(allowance: Allowance, was: Seating, now: Seating, from: Int, to: Int) {
+  require from != to, 0 <= from < was.occupants.size
+  require was.occupants[from] is some(item)
+    and allowance.homes.get(item) is some(home)
+    and home == from
+  require now.seats.size == was.seats.size
+  require every item, seat in was.seats {
+    now.seats[item] == if seat == from { to } else { seat }
+  }
+
+  claim allowance.used_by(now) == allowance.used_by(was) + 1
+
+  if was.occupants[from] is some(mover) {
+    count_differs_at(
+      range_list(0, was.seats.size),
+      mover,
+      item => allowance.is_away(item, was.seats[item]),
+      item => allowance.is_away(item, now.seats[item]),
+    )
+  }
+}
+
+// Whether each item that's away has left its home empty.
+internal spec fn left_homes_empty(seating: Seating, allowance: Allowance) -> Bool {
+  every item, seat in seating.seats {
+    if allowance.is_away(item, seat) {
+      allowance.homes[item] is some(home)
+        and 0 <= home < seating.occupants.size
+        and seating.occupants[home] is none
+    }
+  }
+}
+
+// No swap can take an item home to an empty cell. So if moving up used all of the allowance, swaps
+// took nobody else away.
+internal proof fn swaps_keep_packed(
+  was: Seating,
+  now: Seating,
+  grid: Grid,
+  pins: [Pin],
+  allowance: Allowance,
+) {
+  require was.is_complete(was.seats.size, grid, pins), now.is_complete(was.seats.size, grid, pins)
+  require is_packed_within(was, grid, pins, allowance), left_homes_empty(was, allowance)
+  require now.fills_same_cells(was), allowance.used_by(now) <= allowance.most
+  claim is_packed_within(now, grid, pins, allowance)
+
+  prove every cell in 0..grid.open.size {
+    follows_a_gap(now, grid, cell) == follows_a_gap(was, grid, cell)
+  }
+
+  count_grows(allowance, was, now, was.seats.size)
+}
+
+proof fn count_grows(allowance: Allowance, was: Seating, now: Seating, count: Int) {
+  require 0 <= count <= was.seats.size, now.seats.size == was.seats.size
+  require every item in 0..count {
+    if allowance.is_away(item, was.seats[item]) { allowance.is_away(item, now.seats[item]) }
+  }
+
+  spec before = range_list(0, count).count(item => allowance.is_away(item, was.seats[item]))
+  spec after = range_list(0, count).count(item => allowance.is_away(item, now.seats[item]))
+  claim before <= after
+  claim if before == after {
+    every item in 0..count {
+      allowance.is_away(item, was.seats[item]) == allowance.is_away(item, now.seats[item])
+    }
+  }
+
+  decreases count
+
+  if count > 0 { count_grows(allowance, was, now, count - 1) }
+}
