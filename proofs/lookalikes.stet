@@ -19,23 +19,9 @@ proof fn held_are_home(
   }
 
   prove every item in 0..earlier.size { not limit.is_away(item, seating.seats[item]) }
-
-  count_range(range_list(0, earlier.size), item => limit.is_away(item, seating.seats[item]))
 }
 
-// A gap that a caller can see in a gallery is a gap in its seating.
-proof fn gaps_are_the_seatings(gallery: Gallery, pins: [Pin]) {
-  spec grid = gallery.grid
-
-  require gallery.seats_everyone(gallery.seats.size, grid, pins)
-
-  claim every item, seat in gallery.seats {
-    if gallery.has_gap_before(item) {
-      packing.follows_a_gap(gallery.seating, grid, grid.index_of(seat))
-    }
-  }
-}
-
+// A gap that a caller can see is one in the seating, and an item that's at home is a settled one.
 proof fn who_follows_gaps(gallery: Gallery, pins: [Pin], earlier: [Cell?], limit: Allowance) {
   spec grid = gallery.grid
 
@@ -50,6 +36,4 @@ proof fn who_follows_gaps(gallery: Gallery, pins: [Pin], earlier: [Cell?], limit
         and limit.used_by(gallery.seating) == limit.most
     }
   }
-
-  gaps_are_the_seatings(gallery, pins)
 }

@@ -40,8 +40,6 @@ internal proof fn full_room_is_packed(seating: Seating, room: Grid, grid: Grid, 
       if room.open[cell] { open_cells.has(cell) }
     }
 
-    prove every item in 0..seating.seats.size { open_cells.has(seat_of(seating, item)) }
-    prove range_list(0, seating.seats.size).all_distinct(item => seat_of(seating, item))
     pigeonhole(range_list(0, seating.seats.size), item => seat_of(seating, item), open_cells)
     prove every cell in 0..room.open.size {
       if room.open[cell] { open_cells.has(cell) and seating.occupants[cell] is not none }
@@ -102,13 +100,10 @@ internal proof fn swaps_keep_packed(
   require now.fills_same_cells(was), allowance.used_by(now) <= allowance.most
   claim is_packed_within(now, grid, pins, allowance)
 
-  prove every cell in 0..grid.open.size {
-    follows_a_gap(now, grid, cell) == follows_a_gap(was, grid, cell)
-  }
-
   count_grows(allowance, was, now, was.seats.size)
 }
 
+// If no item comes home, no fewer are away. And if there are just as many, they're the same ones.
 proof fn count_grows(allowance: Allowance, was: Seating, now: Seating, count: Int) {
   require 0 <= count <= was.seats.size, now.seats.size == was.seats.size
   require every item in 0..count {
