@@ -1,6 +1,6 @@
 # lookalikes
 
-Arranges items on a grid of squares or hexagons so that similar ones sit together, for a picker of swatches, icons or sounds. It trains a self-organizing map on the items, seats them one per cell, and improves the seating by swaps. You can pin items and block cells, and later update the gallery without shuffling it.
+Arranges items on a grid of squares or hexagons so that similar ones sit together, for a picker of swatches, icons or sounds. It trains a self-organizing map on the items, seats them one per cell, and improves the seating by swaps. You can pin items, block cells and keep the spare cells at the end, and later update the gallery without shuffling it.
 
 ## Using it
 
@@ -42,7 +42,11 @@ Two items differ by the straight-line distance between their lists, so scale eac
 | `grid.center(cell)`, `grid.corners(cell)`, `grid.side_between(a, b)` | Where to draw a cell or a border. Neighbors' centers are 1 apart. |
 | `grid.capacity()`, `grid.cells()`, `grid.is_open(cell)`, `grid.neighbors(cell)` | What the grid has. |
 
-`Options` has a `seed` (0), the `rounds` of training (20), and `swap_reach` (3), which is how many columns and rows apart two swapped items may be. The result is a good arrangement and seldom the best possible, so it can pay to try a few seeds. Spare cells end up as gaps among the items, and with many to spare, few items touch at all. Each seed leaves other gaps, so a lower total may then only mean fewer borders. For a gallery with no gaps, block the cells that you don't need.
+`Options` has a `seed` (0), the `rounds` of training (20), `swap_reach` (3), which is how many columns and rows apart two swapped items may be, and `packed` (false). The result is a good arrangement and seldom the best possible, so it can pay to try a few seeds.
+
+Unless the gallery is packed, spare cells end up as gaps among the items, and with many to spare, few items touch at all. Each seed leaves other gaps, so a lower total may then only mean fewer borders.
+
+With `Options { packed: true }`, items fill the grid as words fill a page. They take the earliest open cells in reading order, and the spare cells come last. Those are empty and not blocked, so the gallery has the grid that you gave. A pinned item stays at its pin, even among the spare cells. To keep a gallery packed as items are removed, give `update` the option and an allowance.
 
 `rounds` has to be at least 1, `allowance` at least 0, and `swap_reach` and the `n` of `sharpest_borders` from 0 to 2^56. Their types say so, and any other number panics where you pass it.
 
@@ -90,8 +94,9 @@ fn main() {
 ```
 
 - **Who stays.** A pinned item goes to its pin. Any other is *settled* if its earlier cell is open and has no pin on it, even if its features have changed. The rest are *newcomers*, so an earlier cell that's now blocked, pinned or outside the grid is no error. If no item is settled, you get the gallery that `arrange` gives.
-- **Newcomers** take free cells near their lookalikes. A lone one takes the cell whose neighboring items differ least from it on average. Cells with no neighboring item come last, and ties go by reading order.
-- **The allowance** is the most settled items that may end up in other cells. It's 0 if you leave it out. A larger one starts from the same seating and permits more swaps, so the same cells stay filled. It goes to the first useful swaps that are found, which needn't be the best.
+- **Newcomers** take free cells near their lookalikes. Unless the update is packed, a lone one takes the cell whose neighboring items differ least from it on average. Cells with no neighboring item come last, and ties go by reading order.
+- **The allowance** is the most settled items that may end up in other cells. It's 0 if you leave it out. A larger one starts from the same seating and permits more swaps, which leave the same cells filled. It goes to the first useful swaps that are found, which needn't be the best.
+- **A packed update** gives newcomers the earliest free cells. If gaps are left among the items, the last unpinned items in reading order move up into the first gaps, however far that is, and then swaps follow. Those items are settled, so their moves aren't forced, and **each uses one of the allowance**. Gaps that it doesn't cover stay open, so with the default of 0, nothing moves up. If all that you did to a packed gallery was remove items, an allowance of one for each is enough. An allowance of the number of items is always enough.
 - **The moves** list each item that had an earlier cell and is now elsewhere, in item order. A `Move` has the `item`, `from`, `to` and `is_forced`, which means that the item wasn't settled.
 - **Failures.** It fails with an `ArrangeError` wherever `arrange` would. Otherwise it fails with an `EarlierCellsError` if there isn't one entry for each item, or else if two items give the same cell.
 
@@ -107,7 +112,7 @@ Time grows with items × cells × features. These are from bench/main.stet, on o
 | 10,000 | 64 | 2 minutes |
 | 40,000 | 3 | 2 minutes |
 
-An update trains nothing unless its newcomers outnumber its settled items, and then it can take about as long as arranging. Adding one color to 9,999 takes about 0.03 s, by bench/update.stet.
+An update trains nothing unless its newcomers outnumber its settled items, and then it can take about as long as arranging. Adding one color to 9,999 takes about 0.03 s, by bench/update.stet. Packing 7,500 colors on 100 by 100 takes about 5 s, and closing the gaps when a third are removed takes under 1 s, by bench/packed.stet.
 
 ## What's proved
 
@@ -124,7 +129,9 @@ An update trains nothing unless its newcomers outnumber its settled items, and t
 
 **The seating,** fresh or updated
 - Every item gets exactly one open cell, no two share one, and `item_at` agrees with `seats`.
-- Every pinned item is in its pin's cell.
+- Every pinned item is in its pin's cell, and the gallery's grid is the one that you gave.
+- In a fresh packed gallery, only pinned items come after an empty open cell in reading order.
+- In a packed update, any other item that does is settled and in its earlier cell, and your allowance is all used.
 
 **Swaps, borders and the total,** fresh or updated. These proofs take the difference between two items as the package measures it, in whole steps of about a trillionth of the widest feature's range. That this is their straight-line distance, and converting it to your units, are only tested.
 - A swap is kept only if it lowers the total difference over all pairs of neighboring items, and one that isn't kept changes nothing. One that's tried is kept if it gains more than a margin for rounding. That the margin is large enough, and that no useful swap goes untried, are only tested.
@@ -148,6 +155,8 @@ Each time that two items are measured, the number of steps is checked to fit in 
 - Differences are straight-line distances. The borders and the total are compared with a plain model, on generated galleries of up to 400 cells and 40 features.
 - When the swaps end, no swap of two unpinned items within reach would lower the total by more than rounding, unless it would go over an update's allowance.
 - Which free cells newcomers take. A lone one's is compared with a plain model. Adding 20 random colors to 200, or 200 to 20, leaves the mean difference at a border at most 1.2 times a fresh gallery's, over ten draws.
+- Which cells a packed update fills when its allowance runs out, and that the last items move up, and no others. These are compared with a plain model.
+- Packed, 200 or 60 random colors on 16 by 16 have a total of at most 1.1 times what blocking the spare cells gives, over ten draws.
 - A larger allowance starts from the gallery that 0 gives, and updating a fresh gallery with nothing changed gives it back.
 - The auction that seats the items settles by itself. It's proved to end because it holds at most 21 sales, of at most 1,000 bids for each item. If the last were cut short, the gallery would be valid, but rougher.
 - The same request gives the same gallery, however its pins are listed. The compiler does check that `arrange` and `update` use no clock, outside randomness or other port.
