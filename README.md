@@ -116,35 +116,43 @@ An update trains nothing unless its newcomers outnumber its settled items, and t
 
 ## What's proved
 
-**Every call ends.** `arrange` and `update` end on any input, and there's just one place where they could panic, which is under "What's checked at run time". `Grid.new`, a grid's methods, `item_at` and `sharpest_borders` never panic on arguments that fit their types. The proofs don't cover running out of memory, or say how long a call takes.
+The proofs say that a gallery follows the rules below. That similar items end up together is only tested.
+
+**Every call ends.** `arrange` and `update` end on any input. They can panic only at the one check under "What's checked at run time". `Grid.new`, a grid's methods, `item_at` and `sharpest_borders` never panic on arguments that fit their types. The proofs don't cover running out of memory, or say how long a call takes.
 
 **Grids**
-- The open cells are those inside the grid that you didn't block, and `capacity` is how many there are. `cells` lists each cell once, in reading order, and `neighbors` does the same for the open cells that share a side with yours.
+- The open cells are those inside the grid that you didn't block, and `capacity` is how many there are. `cells` lists every cell, blocked or not, and `neighbors` lists the open cells that share a side with yours. Both list each once, in reading order.
 - A grid is refused only if a size is negative or over 2^48, it has over 2^48 cells, or a blocked cell is outside it. Its error names one of those faults that it has.
 
-**Requests**
-- More items than open cells is an error, and no training starts for a request that's refused.
-- `arrange` refuses just the faults listed above, and its error names one that the request has. Too many items comes first, then features, then pins. The errors' wording is only tested.
+**Requests,** fresh or updated
+- A request is refused exactly when it has one of these faults, which are reported in this order:
+  1. There are more items than open cells.
+  2. A feature isn't finite, or the items' lists differ in length.
+  3. A pin names no item, isn't on an open cell, or conflicts with another pin.
+  4. An update doesn't have one entry in `earlier` for each item.
+  5. Two items in an update give the same earlier cell.
+- The error names a fault that the request really has. Its wording is only tested.
+- No training starts for a request that's refused.
 - Training is given your `seed` and `rounds`. What it does with them is only tested.
 
 **The seating,** fresh or updated
 - Every item gets exactly one open cell, no two share one, and `item_at` agrees with `seats`.
 - Every pinned item is in its pin's cell, and the gallery's grid is the one that you gave.
 - In a fresh packed gallery, only pinned items come after an empty open cell in reading order.
-- In a packed update, any other item that does is settled and in its earlier cell, and your allowance is all used.
+- The same goes for a packed update that has some allowance left. If it has none left, as with the default of 0, settled items may also stay in their earlier cells after a gap.
 
-**Swaps, borders and the total,** fresh or updated. These proofs take the difference between two items as the package measures it, in whole steps of about a trillionth of the widest feature's range. That this is their straight-line distance, and converting it to your units, are only tested.
-- A swap is kept only if it lowers the total difference over all pairs of neighboring items, and one that isn't kept changes nothing. One that's tried is kept if it gains more than a margin for rounding. That the margin is large enough, and that no useful swap goes untried, are only tested.
+**Swaps, borders and the total,** fresh or updated. These proofs use the package's own rounded measure of how much two items differ. It's only tested that this is their straight-line distance, and that the numbers you get are in your units.
+- A swap is kept only if it lowers the total difference between neighbors, and one that isn't kept changes nothing. Moving up in a packed update isn't a swap, and can raise the total.
+- A swap that's tried is kept if it gains more than a margin for rounding. It's only tested that the margin is large enough, and that every useful swap is tried.
 - Swaps leave the empty cells where they were, and none is tried beyond your `swap_reach`.
-- `borders` has each pair of neighboring items once, with their difference, and nothing else. None follows a smaller one, and equal ones are in reading order.
-- `total_difference` is the sum of those borders' steps, converted once. It's the same total that the swaps lower.
-- `sharpest_borders(n)` gives at most `n` of the borders that have a difference, in order, and leaves out no sharper one. It gives all `n` if there are that many, provided that no difference is NaN, which is only tested.
+- `borders` has each pair of neighboring items once, with their difference, and nothing else. The largest come first, and equal ones are in reading order.
+- `total_difference` is the sum over those borders, and is the total that swaps lower.
+- `sharpest_borders(n)` gives the `n` borders with the largest differences above 0, in order, or all of those if there are fewer. This assumes that no difference is NaN, which is only tested.
 
 **Updates**
 - No more settled items end up away from their earlier cells than your allowance, so with 0, none does.
 - `moves` has exactly the items that had an earlier cell and are now elsewhere, in item order, with both cells. A move is forced just when its item wasn't settled.
 - If no item is settled, the gallery is the one that `arrange` gives.
-- `update` refuses just the faults listed above, in that order, and its error names one that the request has. No training starts for an update that's refused, and any other training is given your `seed` and `rounds`.
 
 ## What's checked at run time
 
@@ -161,5 +169,5 @@ Each time that two items are measured, the number of steps is checked to fit in 
 - The auction that seats the items settles by itself. It's proved to end because it holds at most 21 sales, of at most 1,000 bids for each item. If the last were cut short, the gallery would be valid, but rougher.
 - The same request gives the same gallery, however its pins are listed. The compiler does check that `arrange` and `update` use no clock, outside randomness or other port.
 - Another seed, or another number of rounds, gives another arrangement of a gallery that's large enough.
-- Training and seating put similar items together, even if many are identical or one is far from the rest. Most seeds gather a pinned item's lookalikes around it.
+- Training and seating put similar items together, even if many are identical or one is far from the rest. An item that's over about a million times their spread away does make the whole gallery rougher. Most seeds gather a pinned item's lookalikes around it.
 - The points for drawing fit the grid.
