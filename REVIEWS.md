@@ -47,3 +47,75 @@ All through a caller that added the package with `stet add`.
 - Known answers: shuffled sheets and ramps come back in order, and sheets nearly so with up to 390 pins. Packing is as smooth as blocking by hand, even on 8 by 1,000, and pins among the spare cells cost little.
 - Times for 14 kinds of data on full, roomy, narrow and one-column grids, for grids of up to a million cells, and for updates of 10,000 items that were all edited or half new.
 - Subnormal and huge features, empty grids, some errors' wording, and both examples in README.md.
+
+## 2027-01-08, a second look at the same code (ba48b27)
+
+The code hasn't changed, so the two bugs above are still open.
+
+### Bugs
+
+**1. Identical items are scattered among other kinds, where nearly identical ones come back in order.** A real list has these: star ratings, or icons that are described by a category or a palette color.
+
+Input: 60 each of the values 0 to 4, in one row, with the default options.
+
+```stet
+items = List.filled_by(300, item => List.filled(1, F64(item % 5)))
+gallery = lookalikes.arrange(items, Grid.new(:square, 300, 1))
+```
+
+The right answer is five runs in order, with a total of 4, or something close to it. README.md says that similar items are put together "even if many are identical". The program does find that answer for 100 such items, and for these 300 if noise of up to 0.001 is added to each.
+
+It gave 15 runs and a total of 14. The row has stretches such as `1111000000011111011111` and `333343333334333344333344444`.
+
+It's worse with more items, and on long grids. Here the items are `item % kinds`, on full square grids, over seeds 0 to 7. The last column arranges the items with that noise, and measures the result without it.
+
+| Grid | Kinds | Total of plain bands | Total given | Separate patches | Total with noise |
+|-|-:|-:|-:|-:|-:|
+| 300 by 1 | 5 | 4 | 10 to 20 | 11 to 21 | 4 |
+| 1,000 by 1 | 3 | 2 | 20 to 54 | 21 to 55 | 2 |
+| 8 by 250 | 5 | 32 | 97 to 233 | 13 to 24 | 32 to 39 |
+| 8 by 500 | 5 | 32 | 154 to 360 | 18 to 44 | 32 to 36 |
+| 70 by 70 | 5 | 280 | 347 to 878 | 10 to 36 | 336 to 363 |
+
+Hexagons and packed galleries do the same. On 1,000 by 1, noise of 1e-9 is enough to get 2. Sorting the items first, 200 rounds or a swap reach of 1,000 didn't get it for any of the eight seeds.
+
+**2. Features with a long tail take minutes where seconds would do, with no two items the same.** Real ones are a sound's energy in each band, a file's size or a play count. Unlike the first review's bug 1, this needs no copies.
+
+Input: 10,000 sounds with 8 bands, whose loudness spans 60 dB, with the default options.
+
+```stet
+var rng = random.new(1)
+items = List.filled_by(10_000, _ => {
+  loudness = F64(10).pow(-6.0 * rng.float())
+  List.filled_by(8, _ => loudness * rng.float())
+})
+gallery = lookalikes.arrange(items, Grid.new(:square, 100, 100))
+```
+
+The right answer is a gallery in about 10 s, since README.md says that time grows with items × cells × features. Even features take 6.9 s, and the logarithms of these same ones take 8.4 s.
+
+The program took 50 s by itself, after `stet build`. These were timed with up to three running at once, and the ranges are over `random.new(1)` to `random.new(4)`:
+
+| Items, on a full square grid | Features | Time | With even features |
+|-:|-|-:|-:|
+| 10,000 | 8, as above | 53 to 76 s | 8 s |
+| 22,500 | 8, as above, one draw | 343 s | 75 s |
+| 10,000 | 3, each `1.0 / (1.0 - rng.float())` | 18 to 169 s | 6 to 8 s |
+| 10,000 | 3, each `(3.0 * rng.normal()).exp()` | 27 to 117 s | 6 to 8 s |
+
+The last two depend on the draw. The slowest were from `random.new(4)` and `random.new(1)`, in that order. A slow draw was as slow with swaps off.
+
+### For the owner to decide
+
+- **A gallery that grows one item at a time gets rough, whatever the allowance.** Adding 256 random colors to 16 by 16, one in each update, ends with a mean difference at a border of 0.38, against 0.18 for arranging them afresh. Packed, it's 0.67, which is no better than a random seating. An allowance for every item at every step only brings those to 0.30 and 0.31. Each step follows the rules, but README.md doesn't say to arrange afresh now and then.
+- **A grid that's accepted but too large for memory ends the caller's program.** `Grid.new(:square, 1 << 24, 1 << 24)` stops with "ran out of memory", and gives no `GridError` to catch. It matters if a user types the size. README.md says that the proofs don't cover memory.
+
+### Tried, with nothing else found
+
+All through a caller that added the package with `stet add`.
+
+- 50 histories of 60 updates, each from the last one's seats, which added, removed, edited and reordered items, and changed the size, shape, blocked cells, pins and packing. Seats, pins, moves, the allowance, totals and packed cells agreed with an independent model. Updating again with nothing changed and no allowance moved nothing, and reordering or repeating pins and blocked cells changed nothing.
+- The same seats from a development build and an optimized one, and from eight tasks at once. The same seats too after scaling, shifting, negating or reordering the features, or adding a constant one of 1e300.
+- Known answers: rows of up to 1,000 distinct values, even, skewed or in two clumps, come back sorted. Sheets that are stretched, hexagonal or cut to a ring, an L, a U or two rooms come back within 1.6 times their own total. Packing is about as smooth on 10,000 rows as on just enough.
+- Times for up to 4,000 pins, swap reaches of up to 100, allowances from 10 to every item, items that differ in their last bit, and 768 features.
+- The drawing points of every pair of cells on both shapes, cells at the ends of an Int's range, the demo and its arguments, and `stet prove deps` in the caller.
