@@ -315,6 +315,17 @@ test "a total that's too large for a float is infinity, even if no border is" {
   expect gallery.total_difference() == F64.infinity()
 }
 
+test "the largest float is a difference like any other, and twice it is infinity" {
+  (grid, largest) = (Grid.new(:square, 2, 1), F64.max_value())
+  fits = arrange([[0.0], [each(largest, -largest)]], grid)
+  expect fits.borders.size == 1 and (fits.borders[0].difference / largest - 1.0).abs() <= 1e-12
+  expect (fits.total_difference() / largest - 1.0).abs() <= 1e-12
+
+  too_large = arrange([[largest], [-largest]], grid)
+  expect too_large.borders.map(border => border.difference) == [F64.infinity()]
+  expect too_large.total_difference() == F64.infinity()
+}
+
 // A larger request, of up to 400 cells and 40 features, in units of any size. It's drawn from a
 // seed, since generated sizes lean toward the small ones that a Sketch already covers.
 fn large_request(seed: Int) -> Request {
