@@ -326,6 +326,34 @@ test "the largest float is a difference like any other, and twice it is infinity
   expect too_large.total_difference() == F64.infinity()
 }
 
+// The items are pinned in a row, at points along a line whose length is the total.
+test "a difference or a total is infinity only if it's too large for a float" (seed: Int) {
+  var rng = random.new(seed)
+  (count, width) = (2 + rng.below(1 + rng.below(30)), 1 + rng.below(4))
+  length = each(0.5, 1.0 - 1e-11, 1.0 - 1e-14, 1.0 + 1e-9, 1.8)
+  var points = List.filled_by(count, item => if item < 2 { F64(item) } else { rng.float() })
+  points.sort_by(point => point)
+
+  // Lengths are in units of the largest float, so the model can't overflow.
+  middle = 0.47 + 0.06 * rng.float()
+  places = points.map(point => (point - middle) * length)
+  items = places.map(place => List.filled(width, place / F64(width).sqrt() * F64.max_value()))
+  pins = List.filled_by(count, item => Pin { item, cell: at(item, 0) })
+  gallery = arrange(items, Grid.new(:square, count, 1), pins, Options { rounds: 1 })
+
+  for border in gallery.borders {
+    expect is_reported_as(places[border.b.column] - places[border.a.column], border.difference, 1)
+  }
+
+  expect is_reported_as(places[count - 1] - places[0], gallery.total_difference(), count - 1)
+}
+
+// Whether a length, in units of the largest float, is what was reported for this many borders.
+fn is_reported_as(length: F64, reported: F64, border_count: Int) -> Bool {
+  if length > 1.0 { return reported == F64.infinity() }
+  (reported / F64.max_value() - length).abs() <= 2e-12 * F64(border_count)
+}
+
 // A larger request, of up to 400 cells and 40 features, in units of any size. It's drawn from a
 // seed, since generated sizes lean toward the small ones that a Sketch already covers.
 fn large_request(seed: Int) -> Request {
