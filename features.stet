@@ -7,6 +7,9 @@ import math
 const step_bits = 40
 const steps_per_unit = F64(1 << step_bits)
 
+// A hexagon has six sides, and shares each with another.
+const most_borders_per_item = 3.0
+
 // The items' vectors, one after another. They're moved to center on 0, and all scaled by the same
 // power of two to lie between -1 and 1, so squaring one can't overflow whatever units it came in.
 internal type Features {
@@ -101,9 +104,14 @@ fn Features.measure(self, a: Int, b: Int) -> Int? {
   (squared_distance(@vector(a), @vector(b)).sqrt() * steps_per_unit + 0.5).to_int(low: 0)
 }
 
-// Converts steps to the units that the caller's features are in.
+// Converts a difference or a total to the units that the caller's features are in. If it may only
+// have been rounded past the largest float, it's given as that. Both are allowed a whole total's
+// rounding, so that a border is never infinity while its total isn't.
 internal fn Features.in_callers_units(self, steps: i128) -> F64 {
-  F64(steps).ldexp(@exponent - step_bits)
+  rounding = most_borders_per_item * F64(@count) * F64(@error)
+  could_fit = (F64(steps) - rounding).ldexp(@exponent - step_bits) <= F64.max_value()
+  units = F64(steps).ldexp(@exponent - step_bits)
+  if could_fit { min(units, F64.max_value()) } else { units }
 }
 
 internal inline fn squared_distance(a: [F64], b: [F64]) -> F64 {
