@@ -40,6 +40,35 @@ test "a price war ends by itself, before the rounds run out" (seed: Int) {
   expect hurried.seats == seat_items(features, grid, [], models).seats
 }
 
+// A list with lumps of several kinds: copies of one item, a tight clump, and a long tail that's
+// either shared by an item's features or drawn for each.
+fn lumpy_items(edit rng: random.Rng, count: Int) -> List<List<F64>> {
+  (width, copies) = (1 + rng.below(8), rng.below(2) * rng.below(count))
+  (noise, decades, skew) = ([0.0, 1e-6][rng.below(2)], 6 * rng.below(2), 3 * rng.below(2))
+  var items = List.filled_by(count, _ => {
+    size = F64(10).pow(-F64(decades) * rng.float())
+    List.filled_by(width, _ => size * rng.float() * (F64(skew) * rng.normal()).exp())
+  })
+
+  for item in 1..copies {
+    items[item] = items[0].map(value => value + noise * rng.float())
+  }
+
+  items
+}
+
+// The sales are limited in number, so this limits the auction's time to a multiple of training's.
+test "however lumpy the items are, no sale takes many rounds" (seed: Int) {
+  set_time_limit(120s)
+  var rng = random.new(seed)
+  grid = Grid.new(:square, 16, 16)
+  features = Features.of(lumpy_items(edit rng, grid.capacity()))
+  models = train(features, grid, [], 5, seed)
+  var hurried = serve_in_turn(features, grid, [], models)
+  hold_auction(edit hurried, features, grid, [], models, rounds: 30)
+  expect hurried.seats == seat_items(features, grid, [], models).seats
+}
+
 test "sales that are cut short leave everyone a seat, in the same cells" {
   grid = Grid.new(:square, 9, 1)
   pins = [Pin { item: 6, cell: Cell { column: 4, row: 0 } }]
