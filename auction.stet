@@ -6,18 +6,20 @@
 
 part proofs/auction
 
-import ./features { Features, squared_distance }
+import ./features { Features }
 import ./grid { Grid }
-import ./models { Models }
+import ./models { Models, gaps_of }
 import ./request { Pin, pins_can_hold }
 import ./seating { Seating }
 
 // Each bid raises a price by at least the increment. A large one soon prices a crowd out of the
 // cells that it wants, but can't tell close cells apart. So the cells are sold again and again,
-// each time from the prices that they last fetched and with a smaller increment. What two items
-// gain by trading cells goes with their gap times their models', so the sales end at a small share
-// of the least gaps' product.
+// each time from the prices that they last fetched and with a smaller increment.
 const increment_divisor = 5.0
+
+// What two items gain by trading cells goes with their gap times their models'. So an item keeps
+// its cell for good once the increment is a small share of that product, and the finer sales are
+// left to the crowds that need them.
 const last_increment_share = 0.05
 
 // In any more sales, the increment would be lost in rounding the prices.
@@ -92,17 +94,19 @@ fn hold_auction(
     if can_move { lots.push(cell) }
   }
 
-  if lots.size < 2 { return }
-  vectors = lots.map(cell => models.vector(cell))
-  on_offer = Models.of(vectors, features.width)
-  fine_enough = last_increment_share * least_gap(vectors) * least_gap(features.vectors())
+  item_gaps = gaps_of(features.vectors(), features.width)
+  var lot_gaps = gaps_of(lots.map(cell => models.vector(cell)), features.width)
 
   // Each feature adds at most 4 to a squared distance, so this is near the largest there can be.
   var increment = F64(max(features.width, 1)), prices = List.filled(lots.size, 0.0)
   for _ in 0..most_sales {
     invariant seating.is_complete(features.count, grid, pins)
     invariant seating.fills_same_cells(old seating)
+    invariant every lot in lots { 0 <= lot < grid.open.size and movable[lot] }
+    invariant prices.size == lots.size and lot_gaps.size == lots.size
 
+    if lots.size < 2 { break }
+    on_offer = Models.of(lots.map(cell => models.vector(cell)), features.width)
     var sold = List.filled(lots.size, false), waiting = Deque<Int>()
     for cell in lots {
       invariant every item in waiting { is_loose(item, features.count, pins) }
@@ -128,7 +132,17 @@ fn hold_auction(
       seating.swap(from, cell)
     }
 
-    if waiting.is_empty() and increment <= fine_enough { break }
+    if waiting.is_empty() {
+      contested = List.filled_by(lots.size, lot => lot).filter(lot => {
+        item = seating.occupants[lots[lot]] else panic("a lot has an occupant")
+        increment > last_increment_share * lot_gaps[lot] * item_gaps[item]
+      })
+
+      lots = contested.map(lot => lots[lot])
+      lot_gaps = contested.map(lot => lot_gaps[lot])
+      prices = contested.map(lot => prices[lot])
+    }
+
     increment /= increment_divisor
   }
 }
@@ -154,21 +168,4 @@ internal fn seat_pins(item_count: Size, grid: Grid, pins: [Pin]) -> Seating {
   }
 
   seating
-}
-
-// The least distance between two vectors that differ, or infinity if none do.
-fn least_gap(vectors: [List<F64>]) -> F64 {
-  proved require every vector in vectors { vector.size == vectors[0].size }
-  claim never panics
-  claim terminates
-
-  var least = F64.infinity()
-  for at, vector in vectors {
-    for earlier in vectors[..at] {
-      squared = squared_distance(vector, earlier)
-      if 0.0 < squared < least { least = squared }
-    }
-  }
-
-  least.sqrt()
 }

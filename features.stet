@@ -114,6 +114,6 @@ internal fn Features.in_callers_units(self, steps: i128) -> F64 {
   if could_fit { min(units, F64.max_value()) } else { units }
 }
 
-internal inline fn squared_distance(a: [F64], b: [F64]) -> F64 {
+inline fn squared_distance(a: [F64], b: [F64]) -> F64 {
   math.sum_of_pairs(a, b, (x, y) => (x - y) * (x - y))
 }

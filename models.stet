@@ -98,13 +98,7 @@ internal simd fn Models.best_match(self, example: [F64], handicaps: [F64]) -> Ma
   var leaders = Leaders { best: handicaps.find_where(handicap => handicap < F64.infinity()) else 0 }
   for block in 0..@count.ceil_div(lanes) {
     first = block * lanes
-    var distances = [0.0; lanes]
-    for feature, strip in @strips[block * @width..][..@width] {
-      target = example[feature]
-      for lane in 0..lanes {
-        distances[lane] += (strip[lane] - target) * (strip[lane] - target)
-      }
-    }
+    distances = @squared_distances(block, example)
 
     // Most blocks have no model that could come first or second, and one test rules them out.
     if first + lanes <= @count {
@@ -132,4 +126,48 @@ inline fn Leaders.offer(edit self, index: Int, cost: F64) {
   } else if cost < @second {
     @second = cost
   }
+}
+
+// Each vector's distance from the nearest that differs from it, or infinity if none does.
+internal fn gaps_of(vectors: [List<F64>], width: Size) -> List<F64> {
+  proved require every vector in vectors { vector.size == width }
+  claim result.size == vectors.size
+  claim never panics
+
+  models = Models.of(vectors, width)
+  vectors.map(vector => models.gap_from(vector))
+}
+
+simd fn Models.gap_from(self, example: [F64]) -> F64 {
+  proved require example.size == @width
+  claim never panics
+
+  var least = F64.infinity()
+  for block in 0..@count.ceil_div(lanes) {
+    distances = @squared_distances(block, example)
+    var contenders = 0
+    for lane in 0..lanes { contenders += Int(distances[lane] < least) }
+    if contenders == 0 { continue }
+
+    for lane in 0..min(lanes, @count - block * lanes) {
+      if 0.0 < distances[lane] < least { least = distances[lane] }
+    }
+  }
+
+  least.sqrt()
+}
+
+inline fn Models.squared_distances(self, block: Int, example: [F64]) -> [F64; lanes] {
+  proved require 0 <= block < @count.ceil_div(lanes) and example.size == @width
+  claim never panics
+
+  var distances = [0.0; lanes]
+  for feature, strip in @strips[block * @width..][..@width] {
+    target = example[feature]
+    for lane in 0..lanes {
+      distances[lane] += (strip[lane] - target) * (strip[lane] - target)
+    }
+  }
+
+  distances
 }
