@@ -166,7 +166,7 @@ Each time that two items are measured, the number of steps is checked to fit in 
 - Which cells a packed update fills when its allowance runs out, and that the last items move up, and no others. These are compared with a plain model.
 - Packed, 200 or 60 random colors on 16 by 16 have a total of at most 1.1 times what blocking the spare cells gives, over ten draws.
 - A larger allowance starts from the gallery that 0 gives, and updating a fresh gallery with nothing changed gives it back.
-- The auction that seats the items settles by itself. It's proved to end because it holds at most 21 sales, of at most 1,000 bids for each item. If the last were cut short, the gallery would be valid, but rougher.
+- The auction that seats the items settles by itself. It's proved to end because it holds at most 30 sales, of at most 1,000 bids for each item. If the last were cut short, the gallery would be valid, but rougher.
 - The same request gives the same gallery, however its pins are listed. The compiler does check that `arrange` and `update` use no clock, outside randomness or other port.
 - Another seed, or another number of rounds, gives another arrangement of a gallery that's large enough.
 - Training and seating put similar items together, even if many are identical or one is far from the rest. An item that's over about a million times their spread away does make the whole gallery rougher. Most seeds gather a pinned item's lookalikes around it.

@@ -12,18 +12,21 @@ import ./models { Models, gaps_of }
 import ./request { Pin, pins_can_hold }
 import ./seating { Seating }
 
-// Each bid raises a price by at least the increment. A large one soon prices a crowd out of the
-// cells that it wants, but can't tell close cells apart. So the cells are sold again and again,
-// each time from the prices that they last fetched and with a smaller increment.
-const increment_divisor = 5.0
+// Each bid raises a price by the increment. A large one soon prices a crowd out of the cells that
+// it wants, but can't tell close cells apart. So the cells are sold again and again, each time from
+// the prices that they last fetched and with a smaller increment.
+//
+// Bertsekas also adds the bidder's margin over its next best cell. But a loner's margin can be
+// thousands of increments, and a crowd with no margins then has to match it one at a time.
+const increment_divisor = 3.0
 
 // What two items gain by trading cells goes with their gap times their models'. So an item keeps
 // its cell for good once the increment is a small share of that product, and the finer sales are
 // left to the crowds that need them.
-const last_increment_share = 0.05
+const last_increment_share = 0.1
 
 // In any more sales, the increment would be lost in rounding the prices.
-const most_sales = 21
+const most_sales = 30
 
 // A round is as many bids as there are cells on offer. A sale usually takes under ten, but in
 // theory could take more rounds than there are cells. So one that drags on is left for the next to
@@ -60,7 +63,7 @@ fn serve_in_turn(features: Features, grid: Grid, pins: [Pin], models: Models) ->
 
     if seating.seats[item] is none {
       proof there_is_room(seating, grid, item)
-      cell = models.best_match(features.vector(item), handicaps).index
+      cell = models.best_match(features.vector(item), handicaps)
       seating.seat(item, cell)
       handicaps[cell] = F64.infinity()
     }
@@ -121,9 +124,9 @@ fn hold_auction(
 
       item = waiting.pop_front() else break
       best = on_offer.best_match(features.vector(item), prices)
-      prices[best.index] += best.margin + increment
-      cell = lots[best.index]
-      if replace(edit sold[best.index], true) {
+      prices[best] += increment
+      cell = lots[best]
+      if replace(edit sold[best], true) {
         waiting.push_back(seating.occupants[cell] else panic("a lot has an occupant"))
       }
 

@@ -81,51 +81,41 @@ internal simd fn Models.pull_row(
   }
 }
 
-// The model that costs least, and how much more the next best costs.
-internal data Match { index: Int, margin: F64 }
-
-// A model costs its squared distance from the example, plus its handicap. The first wins a tie.
-internal simd fn Models.best_match(self, example: [F64], handicaps: [F64]) -> Match {
+// The model that costs least. Its cost is its squared distance from the example, plus its handicap.
+// The first wins a tie.
+internal simd fn Models.best_match(self, example: [F64], handicaps: [F64]) -> Int {
   require @count > 0, handicaps.size == @count, example.size == @width
-  claim 0 <= result.index < @count
+  claim 0 <= result < @count
   claim never panics
 
   // An infinite handicap rules a model out, so long as there's another to choose.
   claim if handicaps.any(handicap => handicap < F64.infinity()) {
-    handicaps[result.index] < F64.infinity()
+    handicaps[result] < F64.infinity()
   }
 
-  var leaders = Leaders { best: handicaps.find_where(handicap => handicap < F64.infinity()) else 0 }
+  var best = handicaps.find_where(handicap => handicap < F64.infinity()) else 0
+  var least = F64.infinity()
   for block in 0..@count.ceil_div(lanes) {
     first = block * lanes
     distances = @squared_distances(block, example)
 
-    // Most blocks have no model that could come first or second, and one test rules them out.
+    // Most blocks have no model that beats the best so far, and one test rules them out.
     if first + lanes <= @count {
       var contenders = 0
       for lane in 0..lanes {
-        contenders += Int(distances[lane] + handicaps[first + lane] < leaders.second)
+        contenders += Int(distances[lane] + handicaps[first + lane] < least)
       }
 
       if contenders == 0 { continue }
     }
 
     for index in first..min(first + lanes, @count) {
-      leaders.offer(index, distances[index - first] + handicaps[index])
+      cost = distances[index - first] + handicaps[index]
+      if cost < least { (best, least) = (index, cost) }
     }
   }
 
-  Match { index: leaders.best, margin: leaders.second - leaders.least }
-}
-
-type Leaders { best: Int, least: F64 = F64.infinity(), second: F64 = F64.infinity() }
-
-inline fn Leaders.offer(edit self, index: Int, cost: F64) {
-  if cost < @least {
-    (@best, @least, @second) = (index, cost, @least)
-  } else if cost < @second {
-    @second = cost
-  }
+  best
 }
 
 // Each vector's distance from the nearest that differs from it, or infinity if none does.

@@ -8,8 +8,7 @@ test "the best match is what a plain search finds" (entries: List<Entry>, x: Lev
   found = models.best_match([F64(x), F64(y)], all.map(entry => F64(entry.handicap)))
 
   costs = all.map(entry => (entry.x - x).pow(2) + (entry.y - y).pow(2) + entry.handicap)
-  ranked = costs.sorted()
-  expect costs.find(ranked[0]) == found.index and found.margin == F64(ranked[1] - ranked[0])
+  expect costs.find(costs.sorted()[0]) == found
 }
 
 test "a pull moves only its own row, even one that spans blocks" {

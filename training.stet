@@ -55,7 +55,7 @@ internal fn train(features: Features, grid: Grid, pins: [Pin], rounds: Int, seed
       }
 
       example = features.vector(item)
-      winner = pinned_cells.get(item) else grid.cell_at(models.best_match(example, handicaps).index)
+      winner = pinned_cells.get(item) else grid.cell_at(models.best_match(example, handicaps))
       handicaps[grid.index_of(winner)] += handicap_per_win
       pull.apply(edit models, grid, winner, example)
       if (turn + 1) % examples_per_pin_turn == 0 and rng.choice(pinned_items) is some(pinned) {

@@ -45,7 +45,7 @@ test "a pull moves each cell by a bell curve of its distance from the winner" {
 test "a blocked cell is never the best match" {
   grid = Grid.new(:square, 3, 1, blocked: [Cell { column: 1, row: 0 }])
   models = Models.of([[0.0], [0.5], [0.75]], 1)
-  expect models.best_match([0.5], handicaps_of(grid)).index == 2
+  expect models.best_match([0.5], handicaps_of(grid)) == 2
 }
 
 test "a pull that's far wider than the grid reaches every cell" {
