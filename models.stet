@@ -93,29 +93,38 @@ internal simd fn Models.best_match(self, example: [F64], handicaps: [F64]) -> In
     handicaps[result] < F64.infinity()
   }
 
-  var best = handicaps.find_where(handicap => handicap < F64.infinity()) else 0
-  var least = F64.infinity()
-  for block in 0..@count.ceil_div(lanes) {
-    first = block * lanes
+  // Each lane finds its own best among the full blocks, which takes no branches.
+  full_blocks = @count / lanes
+  var lane_costs = [F64.infinity(); lanes], lane_blocks = [0; lanes]
+  for block in 0..full_blocks {
     distances = @squared_distances(block, example)
-
-    // Most blocks have no model that beats the best so far, and one test rules them out.
-    if first + lanes <= @count {
-      var contenders = 0
-      for lane in 0..lanes {
-        contenders += Int(distances[lane] + handicaps[first + lane] < least)
-      }
-
-      if contenders == 0 { continue }
-    }
-
-    for index in first..min(first + lanes, @count) {
-      cost = distances[index - first] + handicaps[index]
-      if cost < least { (best, least) = (index, cost) }
+    extras = handicaps[block * lanes..][..lanes]
+    for lane in 0..lanes {
+      cost = distances[lane] + extras[lane]
+      lane_blocks[lane] = if cost < lane_costs[lane] { block } else { lane_blocks[lane] }
+      lane_costs[lane] = if cost < lane_costs[lane] { cost } else { lane_costs[lane] }
     }
   }
 
-  best
+  var leader = Leader { index: handicaps.find_where(handicap => handicap < F64.infinity()) else 0 }
+  for lane, cost in lane_costs { leader.offer(lane_blocks[lane] * lanes + lane, cost) }
+
+  first = full_blocks * lanes
+  if first < @count {
+    distances = @squared_distances(full_blocks, example)
+    for index in first..@count {
+      leader.offer(index, distances[index - first] + handicaps[index])
+    }
+  }
+
+  leader.index
+}
+
+type Leader { index: Int, cost: F64 = F64.infinity() }
+
+inline fn Leader.offer(edit self, index: Int, cost: F64) {
+  wins_tie = cost == @cost and cost < F64.infinity() and index < @index
+  if cost < @cost or wins_tie { (@index, @cost) = (index, cost) }
 }
 
 // Each vector's distance from the nearest that differs from it, or infinity if none does.
