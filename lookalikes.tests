@@ -483,6 +483,26 @@ test "however often items repeat, their neighbors are their own kind when there'
   expect between_kinds < borders.size / 500
 }
 
+// Item i has the one feature i mod `kinds`.
+fn ratings(count: Size, kinds: Int) -> List<List<F64>> {
+  numbers(List.filled_by(count, item => item % kinds))
+}
+
+test "five kinds of identical items make five runs in a row, which an update leaves alone" {
+  (items, grid, options) =
+    (ratings(300, 5), Grid.new(:square, 300, 1), Options { seed: each(0..8) })
+  gallery = arrange(items, grid, [], options)
+  row = grid.cells().filter_map(cell => gallery.item_at(cell)).map(item => item % 5)
+  expect row.is_sorted() or row.reversed().is_sorted()
+  expect gallery.borders.map(border => border.difference)
+    == List.filled(4, 1.0) + List.filled(295, 0.0)
+  expect gallery.total_difference() == 4.0
+
+  updated = update(items, grid, gallery.seats.map(cell => cell), [], options, allowance: 300)
+  expect updated.gallery.seats == gallery.seats and updated.gallery.borders == gallery.borders
+  expect updated.moves.is_empty()
+}
+
 // The mean difference between neighbors, leaving out the borders of item 0.
 fn roughness_of_the_rest(gallery: Gallery) -> F64 {
   rest = gallery.borders.filter(border => not [border.a, border.b].has(gallery.seats[0]))
