@@ -503,6 +503,50 @@ test "five kinds of identical items make five runs in a row, which an update lea
   expect updated.moves.is_empty()
 }
 
+// Some kinds are far commoner than others, and they're unevenly spread. A kind's items may differ
+// in their last bits, as 0.3 and 0.1 + 0.2 do.
+fn repeated_items(edit rng: random.Rng, count: Int, width: Int) -> List<List<F64>> {
+  kinds = random_items(2 + rng.below(5), width, rng.below(1000))
+  last_bits = [0.0, 1e-15][rng.below(2)]
+  List.filled_by(count, _ => {
+    kinds[min(rng.below(kinds.size), rng.below(kinds.size))].map(x => x + last_bits * rng.float())
+  })
+}
+
+test "a row of repeated numbers comes back in order" (seed: Int) {
+  set_time_limit(120s)
+  var rng = random.new(seed)
+  items = repeated_items(edit rng, 200 + rng.below(100), 1)
+  gallery = arrange(items, Grid.new(:square, items.size, 1), [], Options { seed })
+  values = items.map(item => item[0]).sorted_by(value => value)
+  expect gallery.total_difference() < values[values.size - 1] - values[0] + 1e-9
+}
+
+// A gallery now and then has a rough patch by chance, so this judges a fixed dozen together.
+test "identical items are grouped about as well as nearly identical ones" {
+  set_time_limit(120s)
+  (shape, packed, width) =
+    each((Shape.square, false, 1), (Shape.hexagonal, true, 1), (Shape.square, true, 3))
+  var identical_sum = 0.0, noisy_sum = 0.0
+  for seed in 0..12 {
+    var rng = random.new(seed)
+    (columns, options) = (2 + rng.below(3), Options { seed, packed })
+    grid = Grid.new(shape, columns, 600 / columns + 20 * Int(packed))
+    asked = Request { items: repeated_items(edit rng, 600, width), grid, pins: [], options }
+    noisy = Request {
+      ..asked,
+      items: asked.items.map(item => item.map(x => x + rng.float() / 1e3)),
+    }
+
+    gallery = asked.run()
+    expect_plain_borders(asked, gallery)
+    identical_sum += gallery.total_difference()
+    noisy_sum += plain_total(asked, noisy.run().seats)
+  }
+
+  expect identical_sum <= 1.2 * noisy_sum
+}
+
 // The mean difference between neighbors, leaving out the borders of item 0.
 fn roughness_of_the_rest(gallery: Gallery) -> F64 {
   rest = gallery.borders.filter(border => not [border.a, border.b].has(gallery.seats[0]))
