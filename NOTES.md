@@ -4,7 +4,7 @@
 - **Should a packed update close its gaps even past the allowance?** The ticket has the last items move up into every gap, and doesn't mention the allowance. But those items are settled, and rule 8 limits how many of them may move. Here rule 8 wins: each move up uses one of the allowance, and the gaps that it doesn't cover stay open, with no error. So with the default of 0, a removed item still leaves a gap. An allowance of the number of items always closes them all, but also lets swaps move any settled item.
 
 ## Rules that must always hold
-Rules 1 to 7 and 10 hold for a fresh gallery and for an updated one.
+Rules 1 to 7 and 10 to 12 hold for a fresh gallery and for an updated one.
 
 1. Every item gets exactly one cell, which is on the grid and isn't blocked, and no two items share one.
 2. A pinned item is in the cell where I put it.
@@ -16,10 +16,12 @@ Rules 1 to 7 and 10 hold for a fresh gallery and for an updated one.
 8. No more settled items leave their earlier cells than I allowed. An item is settled if it isn't pinned, and its earlier cell is open and has no pin on it.
 9. The list of moves has exactly the items that moved.
 10. In a packed gallery, no gap is left that a later item could have filled. A pinned item can't fill one, and nor can a settled item once the allowance is used up.
+11. Identical items are grouped about as well as nearly identical ones.
+12. The differences that I'm given are those of my own features, so identical items differ by exactly 0.
 
 ## Other rules that a user would notice
 - Empty cells don't count toward the total, so a swap only ever exchanges two items, and the empty cells stay where the seating left them.
-- The map is trained on the items themselves.
+- The map is trained on the items themselves. Identical ones are shown to it a little blurred, by the seed, and so are any within about a billionth of the widest feature's range of each other.
 - A border needs an item on both sides. Borders with equal differences are in reading order, and `sharpest_borders` leaves out those with no difference.
 - Differences are rounded to about a trillionth of the widest feature's range, both for swaps and in the result, and a swap has to gain more than rounding could explain. With over 2,000 features the floats' own errors add to that, up to a billionth for the pixels of a 512 by 512 icon. The total is added up exactly, and then rounded to a float. A difference or a total that's too large for a float is reported as infinity, unless it's within the total's rounding of the largest float, and then it's reported as that.
 - An odd item, or a gap between families, doesn't scramble the rest, though the cells near it are rougher. That holds until it's about a million times their spread. Past that the seating can't tell them apart, and only swaps sort them.

@@ -8,7 +8,7 @@ part proofs/auction
 
 import ./features { Features }
 import ./grid { Grid }
-import ./models { Models, gaps_of }
+import ./models { Models, spacings_of }
 import ./request { Pin, pins_can_hold }
 import ./seating { Seating }
 
@@ -97,8 +97,8 @@ fn hold_auction(
     if can_move { lots.push(cell) }
   }
 
-  item_gaps = gaps_of(features.vectors(), features.width)
-  var lot_gaps = gaps_of(lots.map(cell => models.vector(cell)), features.width)
+  item_spacings = spacings_of(features.vectors(), features.width)
+  var lot_spacings = spacings_of(lots.map(cell => models.vector(cell)), features.width)
 
   // Each feature adds at most 4 to a squared distance, so this is near the largest there can be.
   var increment = F64(max(features.width, 1)), prices = List.filled(lots.size, 0.0)
@@ -106,7 +106,7 @@ fn hold_auction(
     invariant seating.is_complete(features.count, grid, pins)
     invariant seating.fills_same_cells(old seating)
     invariant every lot in lots { 0 <= lot < grid.open.size and movable[lot] }
-    invariant prices.size == lots.size and lot_gaps.size == lots.size
+    invariant prices.size == lots.size and lot_spacings.size == lots.size
 
     if lots.size < 2 { break }
     on_offer = Models.of(lots.map(cell => models.vector(cell)), features.width)
@@ -138,11 +138,11 @@ fn hold_auction(
     if waiting.is_empty() {
       contested = List.filled_by(lots.size, lot => lot).filter(lot => {
         item = seating.occupants[lots[lot]] else panic("a lot has an occupant")
-        increment > last_increment_share * lot_gaps[lot] * item_gaps[item]
+        increment > last_increment_share * lot_spacings[lot].gap * item_spacings[item].gap
       })
 
       lots = contested.map(lot => lots[lot])
-      lot_gaps = contested.map(lot => lot_gaps[lot])
+      lot_spacings = contested.map(lot => lot_spacings[lot])
       prices = contested.map(lot => prices[lot])
     }
 

@@ -6,6 +6,9 @@
 
 const lanes = 16
 
+// Vectors this close are twins. A map can't tell them apart any better than identical ones.
+const twin_gap = 1e-9
+
 // Each block has `width` strips, one for each feature. The last block may have lanes to spare.
 internal type Models {
   internal readonly count: Size,
@@ -127,33 +130,37 @@ inline fn Leader.offer(edit self, index: Int, cost: F64) {
   if cost < @cost or wins_tie { (@index, @cost) = (index, cost) }
 }
 
-// Each vector's distance from the nearest that differs from it, or infinity if none does.
-internal fn gaps_of(vectors: [List<F64>], width: Size) -> List<F64> {
+// Whether a vector has a twin, and its distance from the nearest one that isn't its twin. That's
+// infinity if they all are.
+internal data Spacing { has_twin: Bool, gap: F64 }
+
+internal fn spacings_of(vectors: [List<F64>], width: Size) -> List<Spacing> {
   proved require every vector in vectors { vector.size == width }
   claim result.size == vectors.size
   claim never panics
 
   models = Models.of(vectors, width)
-  vectors.map(vector => models.gap_from(vector))
+  vectors.map(vector => models.spacing_of(vector))
 }
 
-simd fn Models.gap_from(self, example: [F64]) -> F64 {
+// The example is one of the models, so it always finds itself.
+simd fn Models.spacing_of(self, example: [F64]) -> Spacing {
   proved require example.size == @width
   claim never panics
 
-  var least = F64.infinity()
+  var least = F64.infinity(), alike = 0
   for block in 0..@count.ceil_div(lanes) {
     distances = @squared_distances(block, example)
     var contenders = 0
     for lane in 0..lanes { contenders += Int(distances[lane] < least) }
     if contenders == 0 { continue }
 
-    for lane in 0..min(lanes, @count - block * lanes) {
-      if 0.0 < distances[lane] < least { least = distances[lane] }
+    for distance in distances[..min(lanes, @count - block * lanes)] {
+      if distance <= twin_gap * twin_gap { alike += 1 } else { least = min(least, distance) }
     }
   }
 
-  least.sqrt()
+  Spacing { has_twin: alike > 1, gap: least.sqrt() }
 }
 
 inline fn Models.squared_distances(self, block: Int, example: [F64]) -> [F64; lanes] {

@@ -21,13 +21,14 @@ test "a pull moves only its own row, even one that spans blocks" {
   }
 }
 
-test "each gap is what a plain search finds" (points: List<(Level, Level)>) {
+test "each spacing is what a plain search finds" (points: List<(Level, Level)>) {
   // A block's spare lanes hold zeros, which mustn't count.
   all = List.filled(each(0, 15, 16, 40), (9, 9)) + points.map(((x, y)) => (Int(x), Int(y)))
-  gaps = gaps_of(all.map(((x, y)) => [F64(x), F64(y)]), 2)
+  spacings = spacings_of(all.map(((x, y)) => [F64(x), F64(y)]), 2)
   for at, (x, y) in all {
     squares = all.map(other => (other.0 - x).pow(2) + (other.1 - y).pow(2))
     least = squares.filter(square => square > 0).min()
-    expect gaps[at] == (least.map(square => F64(square).sqrt()) else F64.infinity())
+    expect spacings[at].has_twin == (squares.count(square => square == 0) > 1)
+    expect spacings[at].gap == (least.map(square => F64(square).sqrt()) else F64.infinity())
   }
 }

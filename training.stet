@@ -5,7 +5,7 @@ import random
 
 import ./features { Features }
 import ./grid { Cell, Grid }
-import ./models { Models }
+import ./models { Models, Spacing, spacings_of }
 import ./request { Pin, pins_can_hold }
 
 // Pulls start wide and strong, which settles the overall order, and end narrow and gentle, which
@@ -23,9 +23,12 @@ const cutoff = 2.5
 const examples_per_pin_turn = 2
 const least_pin_radius = 1.0
 
-// Identical items make a patch of identical models. If the same cell of it always won, the patch
-// would never grow to hold them all. So each win counts against a cell, by enough to settle a tie.
-const handicap_per_win = 1e-24
+// Identical items would make a flat patch of identical models, with nothing to say which side of it
+// the next kind should spill into. So an item that has a twin is shown to the map blurred, across a
+// share of its gap. A wide blur gives the straightest bands. But with a quarter of the cells to
+// spare, a narrow one is better at leaving empty cells between the kinds.
+const crowded_blur = 0.25
+const roomy_blur = 1e-4
 
 // Shows the map every item once in each round, in a new order each time.
 internal fn train(features: Features, grid: Grid, pins: [Pin], rounds: Int, seed: Int) -> Models {
@@ -36,7 +39,9 @@ internal fn train(features: Features, grid: Grid, pins: [Pin], rounds: Int, seed
   claim terminates
 
   var models = Models.new(grid.open.size, features.width)
-  var handicaps = handicaps_of(grid)
+  handicaps = handicaps_of(grid)
+  spacings = spacings_of(features.vectors(), features.width)
+  blur = if F64(features.count) > 0.75 * F64(grid.capacity()) { crowded_blur } else { roomy_blur }
   var rng = random.new(seed), order = List.filled_by(features.count, item => item)
   pinned_cells = Map.of(pins, pin => (pin.item, pin.cell))
   pinned_items = order.filter(item => pinned_cells.has(item))
@@ -54,9 +59,8 @@ internal fn train(features: Features, grid: Grid, pins: [Pin], rounds: Int, seed
         radius: decay(first_radius, last_radius, progress),
       }
 
-      example = features.vector(item)
+      example = blurred(features.vector(item), spacings[item], blur, edit rng)
       winner = pinned_cells.get(item) else grid.cell_at(models.best_match(example, handicaps))
-      handicaps[grid.index_of(winner)] += handicap_per_win
       pull.apply(edit models, grid, winner, example)
       if (turn + 1) % examples_per_pin_turn == 0 and rng.choice(pinned_items) is some(pinned) {
         wide = Pull { ..pull, radius: max(pull.radius, least_pin_radius) }
@@ -66,6 +70,14 @@ internal fn train(features: Features, grid: Grid, pins: [Pin], rounds: Int, seed
   }
 
   models
+}
+
+fn blurred(vector: [F64], spacing: Spacing, blur: F64, edit rng: random.Rng) -> List<F64> {
+  claim result.size == vector.size
+
+  if not (spacing.has_twin and spacing.gap.is_finite()) { return copy vector }
+  span = blur * spacing.gap / F64(vector.size).sqrt()
+  vector.map(value => value + span * (rng.float() - 0.5))
 }
 
 // Keeps a blocked cell from being anyone's best match.
