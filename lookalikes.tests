@@ -998,6 +998,36 @@ test "colors that are added to a packed gallery are about as smooth as with cell
   expect packed_sum <= 1.1 * by_hand_sum
 }
 
+// The totals of an update that adds the last `new` items, and of arranging them all with the others
+// pinned. The newcomers either replace items all over the gallery, or come after its last one.
+fn Request.batch_totals(self, new: Size, is_scattered: Bool) -> (F64, F64) {
+  settled = @items.size - new
+  replaced = random_items(if is_scattered { new } else { 0 }, @items[0].size, -1)
+  seats = copy arrange(@items[..settled] + replaced, @grid, [], @packed().options).seats[..settled]
+  updated =
+    Change { asked: self, earlier: List.filled_by(@items.size, item => seats.get(item)) }.run()
+  pins = List.filled_by(settled, item => Pin { item, cell: seats[item] })
+  (updated.gallery.total_difference(), Request { ..self, pins }.run().total_difference())
+}
+
+// A gallery now and then has a rough patch by chance, so this judges a few draws together.
+test "a batch of any size that fills its cells is about as smooth as arranging around pins" {
+  set_time_limit(120s)
+  (new, is_scattered) = (each(2, 6, 40, 300), each(false, true))
+  (shape, columns, width) = each((Shape.square, 1, 1), (Shape.hexagonal, 18, 3))
+  var updated_sum = 0.0, pinned_sum = 0.0
+  for seed in 0..3 {
+    // Unless the update is packed, the grid has no cell to spare.
+    options = Options { seed, rounds: 10, packed: seed > 0 }
+    grid = Grid.new(shape, columns, 612 / columns + seed)
+    asked = Request { items: random_items(612, width, seed), grid, pins: [], options }
+    (updated, pinned) = asked.batch_totals(new, is_scattered)
+    (updated_sum, pinned_sum) = (updated_sum + updated, pinned_sum + pinned)
+  }
+
+  expect updated_sum <= 1.1 * pinned_sum
+}
+
 test "the last item moves up into a removed item's cell, and swaps follow" {
   values = [0, 20, 30]
   earlier: List<Cell?> = [at(0, 0), at(2, 0), at(3, 0)]
