@@ -789,11 +789,22 @@ test "adding few colors or many moves none, and is nearly as smooth as arranging
   expect updated_sum <= 1.2 * fresh_sum
 }
 
-test "nothing is trained unless the newcomers outnumber the settled items" {
+test "with a cell to spare, nothing is trained unless the newcomers outnumber the settled items" {
   earlier: List<Cell?> = [at(0, 0), at(5, 0), none, none, none]
   (values, pins) = ([0, 100, 99, 1, 50], [Pin { item: 4, cell: at(3, 0) }])
   updated = update(numbers(values), row_of(6), earlier, pins, Options { rounds: Int.max_value() })
   expect picture(updated.gallery, values) == "0 1 . 50 99 100"
+}
+
+test "nothing is trained for a lone newcomer, or for one to each hundred settled items" {
+  (settled, new) = each((1, 1), (100, 1), (200, 2), (700, 7))
+  (packed, spare) = each((false, 0), (true, 0), (true, 5))
+  earlier: List<Cell?> =
+    List.filled_by(settled + new, item => if item < settled { at(item, 0) } else { none })
+  endless = Options { rounds: Int.max_value(), packed }
+  updated =
+    update(random_items(earlier.size, 3, 1), row_of(earlier.size + spare), earlier, [], endless)
+  expect updated.moves.is_empty()
 }
 
 test "each move that's allowed can make the gallery smoother" {

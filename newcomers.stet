@@ -8,10 +8,13 @@ import ./seating { Seating }
 import ./site { Site }
 import ./training { train }
 
-// Each newcomer in turn takes the free cell where it fits best. That needs no training, and is as
-// smooth as a map while most items are settled. But a crowd would huddle around a few settled items
-// in no overall order, so it's seated as a fresh gallery is. `room` is the site's grid, with any
-// cells that they mustn't take blocked.
+// A map takes about as long as arranging afresh, which is too long for so small a batch as this.
+const settled_per_quick_newcomer = 100
+
+// Each newcomer in turn takes the free cell where it fits best, which needs no training. But a
+// crowd would huddle around a few settled items in no overall order, and if there's no cell to
+// spare, the last ones would get whatever was left. So those are seated as a fresh gallery is.
+// `room` is the site's grid, with any cells that they mustn't take blocked.
 internal fn seat_newcomers(
   site: Site,
   room: Grid,
@@ -26,7 +29,14 @@ internal fn seat_newcomers(
   claim never panics except [unmeasurable]
 
   var seating = seat_pins(site.features.count, room, held)
-  if seating.seats.count(seat => seat is none) > settled_count {
+  is_full = room.capacity() == site.features.count
+  most_untrained = if is_full {
+    max(settled_count / settled_per_quick_newcomer, 1)
+  } else {
+    settled_count
+  }
+
+  if seating.seats.count(seat => seat is none) > most_untrained {
     models = train(site.features, room, held, rounds, seed)
     return seat_items(site.features, room, held, models)
   }
