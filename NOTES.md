@@ -1,7 +1,7 @@
 # Notes
 
 ## Open questions about the spec
-- **Should a packed update close its gaps even past the allowance?** The ticket has the last items move up into every gap, and doesn't mention the allowance. But those items are settled, and rule 8 limits how many of them may move. Here rule 8 wins: each move up uses one of the allowance, and the gaps that it doesn't cover stay open, with no error. So with the default of 0, a removed item still leaves a gap. An allowance of the number of items always closes them all, but also lets swaps move any settled item.
+None.
 
 ## Rules that must always hold
 Rules 1 to 7 and 10 to 12 hold for a fresh gallery and for an updated one.
@@ -32,8 +32,9 @@ Rules 1 to 7 and 10 to 12 hold for a fresh gallery and for an updated one.
 - No items, items with no features and a grid with no cells are all accepted.
 - In an update, an unpinned item that isn't settled is a newcomer. An earlier cell that's now blocked, outside the grid or pinned is no error. If no item is settled, the gallery is the one that arranging afresh gives.
 - Unless the update is packed, a lone newcomer takes the free cell whose neighboring items differ least from it on average. Cells with no neighboring item come last, and ties go by reading order. Averages that are within rounding of the least count as ties.
-- Several newcomers do the same, one at a time in item order, and then swap among themselves. But if they outnumber the settled items, a map is trained around those and the pins, and seats them as it would a fresh gallery, gaps and all.
-- In a packed update, newcomers choose in those same ways, but only among the earliest free cells, of which there's one for each. Then the last unpinned item moves up into the first gap, the last but one into the second, and so on while the allowance lasts. Swaps get what's left of it.
+- With cells to spare, several newcomers do the same, one at a time in item order, and then swap among themselves. But if they outnumber the settled items, a map is trained around those and the pins, and seats them as it would a fresh gallery, gaps and all.
+- If the newcomers fill the free cells, or the update is packed, that map is trained for any batch of two or more that's over one for each hundred settled items. In a smaller batch, each free cell in reading order takes the newcomer that fits it best, and then newcomers trade cells where that lowers the total. Trades are part of seating, so they happen at any distance, even with a `swap_reach` of 0.
+- In a packed update, newcomers get only the earliest free cells, of which there's one for each. Then the last unpinned item moves up into the first gap, the last but one into the second, and so on while the allowance lasts. No gap is closed past it. Swaps get what's left of it.
 - An allowance above 0 starts from the gallery that 0 gives, and only adds swaps, after any moves up in a packed update. It counts the settled items that are away from their earlier cells, and no swap takes that count past it, even for a while. At any allowance, no useful swap is left that's within reach and fits.
 - A move is forced if its item wasn't settled. Moves are in item order, and a new item has none.
 - An update reports a fresh request's faults first, then a wrong number of earlier cells, then two items with the same earlier cell, whether or not it's open and they're pinned. Of several such pairs, it names the first item that repeats a cell, and the one that gave it before. Nothing is trained for a refused update.

@@ -6,15 +6,20 @@ import ./grid { Grid }
 import ./request { Pin, pins_can_hold }
 import ./seating { Seating }
 import ./site { Site }
+import ./swaps { swap_if_better }
 import ./training { train }
 
 // A map takes about as long as arranging afresh, which is too long for so small a batch as this.
 const settled_per_quick_newcomer = 100
 
-// Each newcomer in turn takes the free cell where it fits best, which needs no training. But a
-// crowd would huddle around a few settled items in no overall order, and if there's no cell to
-// spare, the last ones would get whatever was left. So those are seated as a fresh gallery is.
-// `room` is the site's grid, with any cells that they mustn't take blocked.
+// A third pass of trades would gain next to nothing.
+const trading_passes = 2
+
+// With cells to spare, each newcomer in turn takes the free cell where it fits best, which needs no
+// training. But a crowd would huddle around a few settled items in no overall order, so it's seated
+// as a fresh gallery is. With no cell to spare, the last newcomers would get whatever was left, so
+// all but a small batch is a crowd. `room` is the site's grid, with any cells that they mustn't
+// take blocked.
 internal fn seat_newcomers(
   site: Site,
   room: Grid,
@@ -41,6 +46,12 @@ internal fn seat_newcomers(
     return seat_items(site.features, room, held, models)
   }
 
+  if is_full {
+    fill_in_order(edit seating, site, room, held)
+    trade_places(edit seating, site, room, held)
+    return seating
+  }
+
   for item in 0..site.features.count {
     if seating.seats[item] is none {
       proof there_is_room(seating, room, item)
@@ -49,6 +60,61 @@ internal fn seat_newcomers(
   }
 
   seating
+}
+
+// Each free cell in reading order takes the newcomer that fits it best, so that a run of cells goes
+// from one lookalike to the next.
+fn fill_in_order(edit seating: Seating, site: Site, room: Grid, held: [Pin]) {
+  proved require room.open.size == site.grid.open.size and site.features.count <= room.capacity()
+  proved require seating.is_partial(site.features.count, room, held)
+  claim seating.is_complete(site.features.count, room, held)
+  claim never panics except [unmeasurable]
+
+  var waiting =
+    List.filled_by(site.features.count, item => item).filter(item => seating.seats[item] is none)
+  for cell in 0..room.open.size {
+    invariant seating.is_partial(site.features.count, room, held)
+    invariant every item in waiting {
+      0 <= item < site.features.count and seating.seats[item] is none
+    }
+
+    invariant every item, seat in seating.seats { seat is not none or waiting.has(item) }
+    invariant waiting.is_empty() or every passed in 0..cell { not is_free(seating, room, passed) }
+
+    if not is_free(seating, room, cell) { continue }
+    best = waiting.min_by(item => misfit(seating, site, item, cell)) else continue
+    seating.seat(best, cell)
+    waiting.retain(item => item != best)
+  }
+
+  proof if waiting.first() is some(item) { there_is_room(seating, room, item) }
+}
+
+// Lets any two newcomers trade cells, however far apart, since their cells may be scattered.
+fn trade_places(edit seating: Seating, site: Site, room: Grid, held: [Pin]) {
+  proved require room.open.size == site.grid.open.size
+  proved require seating.is_complete(site.features.count, room, held)
+  claim seating.is_complete(site.features.count, room, held)
+  claim never panics except [unmeasurable]
+
+  movable = seating.movable_cells(room, held)
+  cells = List.filled_by(movable.size, cell => cell).filter(cell => movable[cell])
+  for _ in 0..trading_passes {
+    invariant seating.is_complete(site.features.count, room, held)
+    invariant seating.fills_same_cells(old seating)
+
+    for a in cells {
+      invariant seating.is_complete(site.features.count, room, held)
+      invariant seating.fills_same_cells(old seating)
+
+      for b in cells {
+        invariant seating.is_complete(site.features.count, room, held)
+        invariant seating.fills_same_cells(old seating)
+
+        if b < a { _ = swap_if_better(edit seating, site, a, b) }
+      }
+    }
+  }
 }
 
 // The free cell where the item's misfit is least. The first in reading order wins a tie.

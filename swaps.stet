@@ -126,7 +126,7 @@ spec fn is_near(a: Cell, b: Cell, reach: Int) -> Bool {
 // Swaps the items in two cells, and keeps the swap only if it lowers the total difference. Only the
 // borders of those cells change, so only they are added up. One that they share is counted twice,
 // but is the same before and after.
-fn swap_if_better(edit seating: Seating, site: Site, a: Int, b: Int) -> Bool {
+internal fn swap_if_better(edit seating: Seating, site: Site, a: Int, b: Int) -> Bool {
   proved require site.fits(seating)
   proved require a != b and 0 <= a < site.grid.open.size and 0 <= b < site.grid.open.size
   claim never panics except [unmeasurable]
