@@ -69,7 +69,7 @@ internal fn Features.vector(self, item: Int) -> [F64] {
 }
 
 internal fn Features.vectors(self) -> List<List<F64>> {
-  claim every vector in result { vector.size == @width }
+  claim result.size == @count and every vector in result { vector.size == @width }
   claim never panics
 
   List.filled_by(@count, item => copy @vector(item))
