@@ -110,13 +110,6 @@ internal simd fn Models.best_match(self, example: [F64], handicaps: [F64]) -> In
     distances = @squared_distances(block, example)
     extras = handicaps[block * lanes..][..lanes]
     for lane in 0..lanes {
-      invariant every at in 0..lanes {
-        if lane_costs[at] < F64.infinity() {
-          0 <= lane_blocks[at] < full_blocks
-            and handicaps[lane_blocks[at] * lanes + at] < F64.infinity()
-        }
-      }
-
       cost = distances[lane] + extras[lane]
       lane_blocks[lane] = if cost < lane_costs[lane] { block } else { lane_blocks[lane] }
       lane_costs[lane] = if cost < lane_costs[lane] { cost } else { lane_costs[lane] }

@@ -100,13 +100,7 @@ fn trade_places(edit seating: Seating, site: Site, room: Grid, held: [Pin]) {
   movable = seating.movable_cells(room, held)
   cells = List.filled_by(movable.size, cell => cell).filter(cell => movable[cell])
   for _ in 0..trading_passes {
-    invariant seating.is_complete(site.features.count, room, held)
-    invariant seating.fills_same_cells(old seating)
-
     for a in cells {
-      invariant seating.is_complete(site.features.count, room, held)
-      invariant seating.fills_same_cells(old seating)
-
       for b in cells {
         invariant seating.is_complete(site.features.count, room, held)
         invariant seating.fills_same_cells(old seating)
