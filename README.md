@@ -29,7 +29,9 @@ fn main() {
 }
 ```
 
-Two items differ by the straight-line distance between their lists, so scale each feature by how much it should count. Differences are rounded to about a trillionth of the widest feature's range. So one huge value is accepted, but blurs the rest: beside an item at 1e15, those at 0, 1 and 2 have a difference of 0, and sit in any order.
+Two items differ by the straight-line distance between their lists, so scale each feature by how much it should count. Identical items are fine, and differ by exactly 0.
+
+**One value that's over about a million times the others' spread makes the whole gallery rougher,** so don't mark a missing value with a number such as 999999999. Differences are rounded to about a trillionth of the widest feature's range, so beside an item at 1e15, those at 0, 1 and 2 have a difference of 0, and sit in any order.
 
 | Call | What it gives |
 |-|-|
@@ -49,6 +51,8 @@ Unless the gallery is packed, spare cells end up as gaps among the items, and wi
 With `Options { packed: true }`, items fill the grid as words fill a page. They take the earliest open cells in reading order, and the spare cells come last. Those are empty and not blocked, so the gallery has the grid that you gave. A pinned item stays at its pin, even among the spare cells. To keep a gallery packed as items are removed, give `update` the option and an allowance.
 
 `rounds` has to be at least 1, `allowance` at least 0, and `swap_reach` and the `n` of `sharpest_borders` from 0 to 2^56. Their types say so, and any other number panics where you pass it.
+
+**If a user types the grid's size, limit it** before you call `Grid.new`. A grid that's too large for memory ends your program, with no error to catch.
 
 The demo draws a picker of 300 colors, with its sharpest borders:
 
@@ -94,7 +98,8 @@ fn main() {
 ```
 
 - **Who stays.** A pinned item goes to its pin. Any other is *settled* if its earlier cell is open and has no pin on it, even if its features have changed. The rest are *newcomers*, so an earlier cell that's now blocked, pinned or outside the grid is no error. If no item is settled, you get the gallery that `arrange` gives.
-- **Newcomers** take free cells near their lookalikes. Unless the update is packed, a lone one takes the cell whose neighboring items differ least from it on average. Cells with no neighboring item come last, and ties go by reading order.
+- **Newcomers** take free cells near their lookalikes. Unless the update is packed, a lone one takes the cell whose neighboring items differ least from it on average. Cells with no neighboring item come last, and ties go by reading order. If newcomers fill the free cells, or the update is packed, a batch of any size is about as smooth as arranging all the items with the settled ones pinned. With cells to spare, they choose one at a time unless they outnumber the settled items, and a large batch can be rougher.
+- **Arrange afresh now and then.** A gallery that grows one item at a time gets rough, whatever the allowance. A packed one with no allowance ends up no better than random.
 - **The allowance** is the most settled items that may end up in other cells. It's 0 if you leave it out. A larger one starts from the same seating and permits more swaps, which leave the same cells filled. It goes to the first useful swaps that are found, which needn't be the best.
 - **A packed update** gives newcomers the earliest free cells. If gaps are left among the items, the last unpinned items in reading order move up into the first gaps, however far that is, and then swaps follow. Those items are settled, so their moves aren't forced, and **each uses one of the allowance**. Gaps that it doesn't cover stay open, so with the default of 0, nothing moves up. If all that you did to a packed gallery was remove items, an allowance of one for each is enough. An allowance of the number of items is always enough.
 - **The moves** list each item that had an earlier cell and is now elsewhere, in item order. A `Move` has the `item`, `from`, `to` and `is_forced`, which means that the item wasn't settled.
@@ -106,13 +111,15 @@ Time grows with items × cells × features. These are from bench/main.stet, on o
 
 | Items | Features | Time |
 |-:|-:|-:|
-| 1,024 | 3 | 0.2 s |
-| 1,024 | 128 | 1.3 s |
-| 10,000 | 3 | 8 to 14 s |
+| 1,024 | 3 | 0.1 s |
+| 1,024 | 128 | 1.2 s |
+| 10,000 | 3 | 5 to 7 s |
 | 10,000 | 64 | 2 minutes |
 | 40,000 | 3 | 2 minutes |
 
-An update trains nothing unless its newcomers outnumber its settled items, and then it can take about as long as arranging. Adding one color to 9,999 takes about 0.03 s, by bench/update.stet. Packing 7,500 colors on 100 by 100 takes about 5 s, and closing the gaps when a third are removed takes under 1 s, by bench/packed.stet.
+A list with many copies of one item takes about as long as an even one. Features with a long tail, such as loudness, take about twice as long, by bench/lumpy.stet.
+
+An update is quick unless it trains a map, and then it can take about as long as arranging. If its newcomers fill the free cells, or it's packed, it trains one for a batch of two or more that's over one for each hundred settled items. Otherwise it does so only if they outnumber the settled items. Adding one color to 9,999 takes about 0.05 s, by bench/update.stet. Packing 7,500 colors on 100 by 100 takes about 4 s, and closing the gaps when a third are removed takes under 1 s, by bench/packed.stet.
 
 ## What's proved
 
@@ -144,7 +151,7 @@ The proofs say that a gallery follows the rules below. That similar items end up
 **Swaps, borders and the total,** fresh or updated. These proofs use the package's own rounded measure of how much two items differ. It's only tested that this is their straight-line distance, and that the numbers you get are in your units.
 - A swap is kept only if it lowers the total difference between neighbors, and one that isn't kept changes nothing. Moving up in a packed update isn't a swap, and can raise the total.
 - A swap that's tried is kept if it gains more than a margin for rounding. It's only tested that the margin is large enough, and that every useful swap is tried.
-- Swaps leave the empty cells where they were, and none is tried beyond your `swap_reach`.
+- Swaps leave the empty cells where they were, and none is tried beyond your `swap_reach`. That limit doesn't cover seating, in which the items that are being placed may trade cells at any distance.
 - `borders` has each pair of neighboring items once, with their difference, and nothing else. The largest come first, and equal ones are in reading order.
 - `total_difference` is the sum over those borders, and is the total that swaps lower.
 - `sharpest_borders(n)` gives the `n` borders with the largest differences above 0, in order, or all of those if there are fewer. This assumes that no difference is NaN, which is only tested.
@@ -160,14 +167,17 @@ Each time that two items are measured, the number of steps is checked to fit in 
 
 ## What's only tested
 
-- Differences are straight-line distances. The borders and the total are compared with a plain model, on generated galleries of up to 400 cells and 40 features.
+- Differences are straight-line distances. The borders and the total are compared with a plain model, on generated galleries of up to 400 cells and 40 features. One that fits in a float is never reported as infinity, and one that's clearly too large always is.
 - When the swaps end, no swap of two unpinned items within reach would lower the total by more than rounding, unless it would go over an update's allowance.
 - Which free cells newcomers take. A lone one's is compared with a plain model. Adding 20 random colors to 200, or 200 to 20, leaves the mean difference at a border at most 1.2 times a fresh gallery's, over ten draws.
+- Batches that fill their cells or are packed, from 2 newcomers to half of the gallery, have a total of at most 1.1 times that of arranging with the settled items pinned, over several draws. Up to one newcomer for each hundred settled items trains nothing.
 - Which cells a packed update fills when its allowance runs out, and that the last items move up, and no others. These are compared with a plain model.
 - Packed, 200 or 60 random colors on 16 by 16 have a total of at most 1.1 times what blocking the spare cells gives, over ten draws.
 - A larger allowance starts from the gallery that 0 gives, and updating a fresh gallery with nothing changed gives it back.
 - The auction that seats the items settles by itself. It's proved to end because it holds at most 30 sales, of at most 1,000 bids for each item. If the last were cut short, the gallery would be valid, but rougher.
 - The same request gives the same gallery, however its pins are listed. The compiler does check that `arrange` and `update` use no clock, outside randomness or other port.
 - Another seed, or another number of rounds, gives another arrangement of a gallery that's large enough.
-- Training and seating put similar items together, even if many are identical or one is far from the rest. An item that's over about a million times their spread away does make the whole gallery rougher. Most seeds gather a pinned item's lookalikes around it.
+- Lists with many copies or a long tail take at most three times as long as even ones. slow/lumpy.sh checks that with 10,000 items.
+- Identical items are grouped about as well as nearly identical ones, and a row of repeated numbers comes back in order.
+- Training and seating put similar items together, even if one is far from the rest, up to about a million times their spread. Most seeds gather a pinned item's lookalikes around it.
 - The points for drawing fit the grid.

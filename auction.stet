@@ -28,9 +28,9 @@ const last_increment_share = 0.1
 // In any more sales, the increment would be lost in rounding the prices.
 const most_sales = 30
 
-// A round is as many bids as there are cells on offer. A sale usually takes under ten, but in
-// theory could take more rounds than there are cells. So one that drags on is left for the next to
-// finish.
+// A round is as many bids as there are cells on offer. A sale seldom takes more than a few dozen,
+// but in theory could take more rounds than there are cells. So one that drags on is left for the
+// next to finish.
 const most_rounds = 1000
 type Rounds = Int where 0 <= it <= most_rounds
 
