@@ -23,7 +23,7 @@ const increment_divisor = 3.0
 // What two items gain by trading cells goes with their gap times their models'. So an item keeps
 // its cell for good once the increment is a small share of that product, and the finer sales are
 // left to the crowds that need them.
-const last_increment_share = 0.1
+const last_increment_share = 0.2
 
 // In any more sales, the increment would be lost in rounding the prices.
 const most_sales = 30
