@@ -503,6 +503,35 @@ test "five kinds of identical items make five runs in a row, which an update lea
   expect updated.moves.is_empty()
 }
 
+// How many of the ratings are outside the largest patch of their kind.
+fn strays(gallery: Gallery, kinds: Int) -> Int {
+  var seen = Set<Int>(), largest = List.filled(kinds, 0)
+  for first in 0..gallery.seats.size {
+    var waiting: List<Int> = [first], size = 0
+    while waiting.pop() is some(item) {
+      if item % kinds != first % kinds or seen.has(item) { continue }
+      seen.add(item)
+      size += 1
+      around = gallery.grid.neighbors(gallery.seats[item])
+      waiting.append(around.filter_map(cell => gallery.item_at(cell)))
+    }
+
+    largest[first % kinds] = max(largest[first % kinds], size)
+  }
+
+  gallery.seats.size - largest.sum()
+}
+
+test "each rating stays in one patch when a fifth of the cells are spare" {
+  set_time_limit(120s)
+  galleries = List.filled_by(32, seed => {
+    arrange(ratings(720, 5), Grid.new(:square, 30, 30), [], Options { seed })
+  })
+
+  expect galleries.sum(gallery => strays(gallery, 5)) <= 32 * 720 * 4 / 100
+  expect galleries.map(gallery => gallery.total_difference()).sum() / 32.0 <= 35.0
+}
+
 // Some kinds are far commoner than others, and they're unevenly spread. A kind's items may differ
 // in their last bits, as 0.3 and 0.1 + 0.2 do.
 fn repeated_items(edit rng: random.Rng, count: Int, width: Int) -> List<List<F64>> {
