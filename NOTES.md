@@ -16,7 +16,7 @@ Rules 1 to 7 and 10 to 12 hold for a fresh gallery and for an updated one.
 8. No more settled items leave their earlier cells than I allowed. An item is settled if it isn't pinned, and its earlier cell is open and has no pin on it.
 9. The list of moves has exactly the items that moved.
 10. In a packed gallery, no gap is left that a later item could have filled. A pinned item can't fill one, and nor can a settled item once the allowance is used up.
-11. Identical items are grouped about as well as nearly identical ones.
+11. Identical items are grouped about as well as nearly identical ones, however full the grid is. On average over seeds, their total is at most about 1.2 times as large.
 12. The differences that I'm given are those of my own features, so identical items differ by exactly 0.
 
 ## Other rules that a user would notice

@@ -25,10 +25,11 @@ const least_pin_radius = 1.0
 
 // Identical items would make a flat patch of identical models, with nothing to say which side of it
 // the next kind should spill into. So an item that has a twin is shown to the map blurred, across a
-// share of its gap. A wide blur gives the straightest bands. But with a quarter of the cells to
-// spare, a narrow one is better at leaving empty cells between the kinds.
-const crowded_blur = 0.25
-const roomy_blur = 1e-4
+// share of its gap. That has to be as slight as the noise in nearly identical items. If it's much
+// wider, kinds on a line lie in diagonal bands, and spare cells cut the middle one in two. Kinds
+// that have several features seldom lie on a line, and do better with a little more.
+const blur_per_feature = 8e-4
+const most_blur = 3.0 * blur_per_feature
 
 // Shows the map every item once in each round, in a new order each time.
 internal fn train(features: Features, grid: Grid, pins: [Pin], rounds: Int, seed: Int) -> Models {
@@ -41,7 +42,6 @@ internal fn train(features: Features, grid: Grid, pins: [Pin], rounds: Int, seed
   var models = Models.new(grid.open.size, features.width)
   handicaps = handicaps_of(grid)
   spacings = spacings_of(features.vectors(), features.width)
-  blur = if F64(features.count) > 0.75 * F64(grid.capacity()) { crowded_blur } else { roomy_blur }
   var rng = random.new(seed), order = List.filled_by(features.count, item => item)
   pinned_cells = Map.of(pins, pin => (pin.item, pin.cell))
   pinned_items = order.filter(item => pinned_cells.has(item))
@@ -59,7 +59,7 @@ internal fn train(features: Features, grid: Grid, pins: [Pin], rounds: Int, seed
         radius: decay(first_radius, last_radius, progress),
       }
 
-      example = blurred(features.vector(item), spacings[item], blur, edit rng)
+      example = blurred(features.vector(item), spacings[item], edit rng)
       winner = pinned_cells.get(item) else grid.cell_at(models.best_match(example, handicaps))
       pull.apply(edit models, grid, winner, example)
       if (turn + 1) % examples_per_pin_turn == 0 and rng.choice(pinned_items) is some(pinned) {
@@ -72,11 +72,11 @@ internal fn train(features: Features, grid: Grid, pins: [Pin], rounds: Int, seed
   models
 }
 
-fn blurred(vector: [F64], spacing: Spacing, blur: F64, edit rng: random.Rng) -> List<F64> {
+fn blurred(vector: [F64], spacing: Spacing, edit rng: random.Rng) -> List<F64> {
   claim result.size == vector.size
 
   if not (spacing.has_twin and spacing.gap.is_finite()) { return copy vector }
-  span = blur * spacing.gap / F64(vector.size).sqrt()
+  span = min(blur_per_feature * F64(vector.size), most_blur) * spacing.gap
   vector.map(value => value + span * (rng.float() - 0.5))
 }
 
