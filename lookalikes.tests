@@ -551,6 +551,17 @@ test "a row of repeated numbers comes back in order" (seed: Int) {
   expect gallery.total_difference() < values[values.size - 1] - values[0] + 1e-9
 }
 
+test "a row of ratings comes back in order, though one item is far off" {
+  set_time_limit(120s)
+  var items = ratings(300, 5)
+  items[0] = [each(999.0, 99_999.0, 299_999.0, 999_999.0)]
+  grid = Grid.new(:square, 300, 1)
+  gallery = arrange(items, grid, [], Options { seed: each(0..4) })
+  row = grid.cells().filter_map(cell => gallery.item_at(cell)).map(item => items[item][0])
+  rest = row.filter(value => value < 5.0)
+  expect rest.is_sorted() or rest.reversed().is_sorted()
+}
+
 // A gallery now and then has a rough patch by chance, so this judges a fixed dozen together.
 test "identical items are grouped about as well as nearly identical ones" {
   set_time_limit(120s)
