@@ -31,6 +31,11 @@ const least_pin_radius = 1.0
 const blur_per_feature = 8e-4
 const most_blur = 3.0 * blur_per_feature
 
+// The auction sees a patch's slope only if the blur's span times the gap is well over its last
+// increment. So where a far-off item makes the gaps tiny, the blur is wider, short of mixing kinds.
+const least_span_times_gap = 5e-13
+const most_widened_blur = 0.25
+
 // Shows the map every item once in each round, in a new order each time.
 internal fn train(features: Features, grid: Grid, pins: [Pin], rounds: Int, seed: Int) -> Models {
   proved require features.count == 0 or grid.open.size > 0
@@ -76,7 +81,9 @@ fn blurred(vector: [F64], spacing: Spacing, edit rng: random.Rng) -> List<F64> {
   claim result.size == vector.size
 
   if not (spacing.has_twin and spacing.gap.is_finite()) { return copy vector }
-  span = min(blur_per_feature * F64(vector.size), most_blur) * spacing.gap
+  slight = min(blur_per_feature * F64(vector.size), most_blur) * spacing.gap
+  widest = most_widened_blur * spacing.gap / F64(vector.size).sqrt()
+  span = max(slight, min(least_span_times_gap / spacing.gap, widest))
   vector.map(value => value + span * (rng.float() - 0.5))
 }
 
