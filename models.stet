@@ -116,8 +116,16 @@ internal simd fn Models.best_match(self, example: [F64], handicaps: [F64]) -> In
     }
   }
 
+  // Offering a lane is slow, so only those with the least cost are offered.
+  var least = F64.infinity()
+  for cost in lane_costs {
+    least = if cost < least { cost } else { least }
+  }
+
   var leader = Leader { index: handicaps.find_where(handicap => handicap < F64.infinity()) else 0 }
-  for lane, cost in lane_costs { leader.offer(lane_blocks[lane] * lanes + lane, cost) }
+  for lane, cost in lane_costs {
+    if cost == least { leader.offer(lane_blocks[lane] * lanes + lane, cost) }
+  }
 
   first = full_blocks * lanes
   if first < @count {
