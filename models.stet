@@ -166,8 +166,14 @@ simd fn Models.spacing_of(self, example: [F64]) -> Spacing {
   var least = F64.infinity(), alike = 0
   for block in 0..@count.ceil_div(lanes) {
     distances = @squared_distances(block, example)
+
+    // Once a twin is found, more of them change nothing.
+    ignored = if alike > 1 { twin_gap * twin_gap } else { -1.0 }
     var contenders = 0
-    for lane in 0..lanes { contenders += Int(distances[lane] < least) }
+    for lane in 0..lanes {
+      contenders += Int(distances[lane] > ignored) & Int(distances[lane] < least)
+    }
+
     if contenders == 0 { continue }
 
     for distance in distances[..min(lanes, @count - block * lanes)] {

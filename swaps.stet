@@ -148,9 +148,11 @@ internal fn swap_if_better(edit seating: Seating, site: Site, a: Int, b: Int) ->
 
   before = site.strain(seating, a) + site.strain(seating, b)
   seating.swap(a, b)
-  after = site.strain(seating, a) + site.strain(seating, b)
   proof swap_is_local(site, old seating.occupants, seating.occupants, a, b, site.grid.open.size)
-  is_better = before - after > rounding_margin(site)
+
+  // Among identical items, most swaps have nothing to gain, and needn't be measured again.
+  is_better = before > 0
+    and before - site.strain(seating, a) - site.strain(seating, b) > rounding_margin(site)
   if not is_better { seating.swap(a, b) }
   is_better
 }
