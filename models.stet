@@ -123,8 +123,8 @@ internal simd fn Models.best_match(self, example: [F64], handicaps: [F64]) -> In
   }
 
   var leader = Leader { index: handicaps.find_where(handicap => handicap < F64.infinity()) else 0 }
-  for lane, cost in lane_costs {
-    if cost == least { leader.offer(lane_blocks[lane] * lanes + lane, cost) }
+  for lane in 0..lanes {
+    if lane_costs[lane] == least { leader.offer(lane_blocks[lane] * lanes + lane, least) }
   }
 
   first = full_blocks * lanes
