@@ -7,6 +7,8 @@ mkdir -p tmp
 stet build bench/lumpy.stet -o tmp/lumpy
 tmp/lumpy 100 blank_icons 1 7320.2
 tmp/lumpy 100 half_white 1 960.0
+tmp/lumpy 100 half_white 3 908
+tmp/lumpy 100 half_white 5 918
 tmp/lumpy 100 sounds 1 1024.8
 tmp/lumpy 100 sounds 2 994.0
 tmp/lumpy 100 sounds 3 981.6
