@@ -5,7 +5,7 @@ import random
 
 import ./features { Features }
 import ./grid { Cell, Grid }
-import ./models { Models, Spacing, spacings_of }
+import ./models { Models, spacings_of }
 import ./request { Pin, pins_can_hold }
 
 // Pulls start wide and strong, which settles the overall order, and end narrow and gentle, which
@@ -25,16 +25,19 @@ const least_pin_radius = 1.0
 
 // Identical items would make a flat patch of identical models, with nothing to say which side of it
 // the next kind should spill into. So an item that has a twin is shown to the map blurred, across a
-// share of its gap. That has to be as slight as the noise in nearly identical items. If it's much
-// wider, kinds on a line lie in diagonal bands, and spare cells cut the middle one in two. Kinds
-// that have several features seldom lie on a line, and do better with a little more.
+// share of its distance from the next repeated kind. That has to be as slight as the noise in
+// nearly identical items. If it's much wider, kinds on a line lie in diagonal bands, and spare
+// cells cut the middle one in two. Kinds that have several features seldom lie on a line, and do
+// better with a little more.
 const blur_per_feature = 8e-4
 const most_blur = 3.0 * blur_per_feature
 
-// The auction sees a patch's slope only if the blur's span times the gap is well over its last
-// increment. So where a far-off item makes the gaps tiny, the blur is wider, short of mixing kinds.
-const least_span_times_gap = 5e-13
-const most_widened_blur = 0.25
+// The auction sees a patch's slope only if the blur's span times that distance is well over its
+// last increment. So where a far-off item makes the distances tiny, the blur is wider.
+const least_span_times_distance = 5e-13
+
+// A blur stays well clear of the nearest other item, repeated or not.
+const most_share_of_gap = 0.25
 
 // Shows the map every item once in each round, in a new order each time.
 internal fn train(features: Features, grid: Grid, pins: [Pin], rounds: Int, seed: Int) -> Models {
@@ -46,7 +49,7 @@ internal fn train(features: Features, grid: Grid, pins: [Pin], rounds: Int, seed
 
   var models = Models.new(grid.open.size, features.width)
   handicaps = handicaps_of(grid)
-  spacings = spacings_of(features.vectors(), features.width)
+  spans = blur_spans(features)
   var rng = random.new(seed), order = List.filled_by(features.count, item => item)
   pinned_cells = Map.of(pins, pin => (pin.item, pin.cell))
   pinned_items = order.filter(item => pinned_cells.has(item))
@@ -64,7 +67,7 @@ internal fn train(features: Features, grid: Grid, pins: [Pin], rounds: Int, seed
         radius: decay(first_radius, last_radius, progress),
       }
 
-      example = blurred(features.vector(item), spacings[item], edit rng)
+      example = blurred(features.vector(item), spans[item], edit rng)
       winner = pinned_cells.get(item) else grid.cell_at(models.best_match(example, handicaps))
       pull.apply(edit models, grid, winner, example)
       if (turn + 1) % examples_per_pin_turn == 0 and rng.choice(pinned_items) is some(pinned) {
@@ -77,14 +80,37 @@ internal fn train(features: Features, grid: Grid, pins: [Pin], rounds: Int, seed
   models
 }
 
-fn blurred(vector: [F64], spacing: Spacing, edit rng: random.Rng) -> List<F64> {
+// How widely each of an item's features is blurred, or none if it's shown as it is.
+fn blur_spans(features: Features) -> List<F64?> {
+  claim result.size == features.count
+  claim never panics
+
+  spacings = spacings_of(features.vectors(), features.width)
+  twins = List
+    .filled_by(features.count, item => item)
+    .filter(item => spacings[item].has_twin and spacings[item].gap.is_finite())
+  among_twins = if twins.size == features.count {
+    copy spacings
+  } else {
+    spacings_of(twins.map(item => copy features.vector(item)), features.width)
+  }
+
+  blur = min(blur_per_feature * F64(features.width), most_blur)
+  var spans = List<F64?>.filled(features.count, none)
+  for at, item in twins {
+    distance = among_twins[at].gap
+    widest = most_share_of_gap * spacings[item].gap / F64(features.width).sqrt()
+    spans[item] = min(max(blur * distance, least_span_times_distance / distance), widest)
+  }
+
+  spans
+}
+
+fn blurred(vector: [F64], span: F64?, edit rng: random.Rng) -> List<F64> {
   claim result.size == vector.size
 
-  if not (spacing.has_twin and spacing.gap.is_finite()) { return copy vector }
-  slight = min(blur_per_feature * F64(vector.size), most_blur) * spacing.gap
-  widest = most_widened_blur * spacing.gap / F64(vector.size).sqrt()
-  span = max(slight, min(least_span_times_gap / spacing.gap, widest))
-  vector.map(value => value + span * (rng.float() - 0.5))
+  across = span else return copy vector
+  vector.map(value => value + across * (rng.float() - 0.5))
 }
 
 // Keeps a blocked cell from being anyone's best match.
