@@ -178,6 +178,6 @@ Each time that two items are measured, the number of steps is checked to fit in 
 - The same request gives the same gallery, however its pins are listed. The compiler does check that `arrange` and `update` use no clock, outside randomness or other port.
 - Another seed, or another number of rounds, gives another arrangement of a gallery that's large enough.
 - Lists with many copies or a long tail take at most three times as long as even ones. slow/lumpy.sh checks that with 10,000 items.
-- Identical items are grouped about as well as nearly identical ones, and a row of repeated numbers comes back in order.
+- Identical items are grouped about as well as nearly identical ones, on grids from half full to full. Over many draws of ratings or a palette's colors, their total is at most 1.2 times what noise of 0.001 gives. A row of repeated numbers comes back in order, even with one item far off.
 - Training and seating put similar items together, even if one is far from the rest, up to about a million times their spread. Most seeds gather a pinned item's lookalikes around it.
 - The points for drawing fit the grid.
