@@ -188,7 +188,17 @@ inline fn Models.squared_distances(self, block: Int, example: [F64]) -> [F64; la
   proved require 0 <= block < @count.ceil_div(lanes) and example.size == @width
   claim never panics
 
+  // With one feature, setting up the loop would take as long as the sums.
   var distances = [0.0; lanes]
+  if @width == 1 {
+    (strip, target) = (@strips[block], example[0])
+    for lane in 0..lanes {
+      distances[lane] = (strip[lane] - target) * (strip[lane] - target)
+    }
+
+    return distances
+  }
+
   for feature, strip in @strips[block * @width..][..@width] {
     target = example[feature]
     for lane in 0..lanes {

@@ -11,6 +11,17 @@ test "the best match is what a plain search finds" (entries: List<Entry>, x: Lev
   expect costs.find(costs.sorted()[0]) == found
 }
 
+test "with one feature too, the best match is what a plain search finds" (
+  entries: List<Entry>,
+  x: Level,
+) {
+  all = List.filled(each(2, 15, 16, 40), Entry { x: 9, y: 9, handicap: 9 }) + entries
+  models = Models.of(all.map(entry => [F64(entry.x)]), 1)
+  costs = all.map(entry => (entry.x - x).pow(2) + entry.handicap)
+  found = models.best_match([F64(x)], all.map(entry => F64(entry.handicap)))
+  expect costs.find(costs.sorted()[0]) == found
+}
+
 test "a pull moves only its own row, even one that spans blocks" {
   var models = Models.new(40, 2)
   (start, size) = (each(0, 15, 16), each(0, 1, 17, 24))
