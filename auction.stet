@@ -117,13 +117,15 @@ fn hold_auction(
       waiting.push_back(seating.occupants[cell] else panic("a lot has an occupant"))
     }
 
+    var last_bidder = LastBidder {}
     for _ in 0..rounds * lots.size {
       invariant seating.is_complete(features.count, grid, pins)
       invariant seating.fills_same_cells(old seating)
       invariant every item in waiting { is_loose(item, features.count, pins) }
+      invariant last_bidder.fits(on_offer)
 
       item = waiting.pop_front() else break
-      best = on_offer.best_match(features.vector(item), prices)
+      best = last_bidder.best_lot(features.vector(item), on_offer, prices)
       prices[best] += increment
       cell = lots[best]
       if replace(edit sold[best], true) {
@@ -147,6 +149,33 @@ fn hold_auction(
     }
 
     increment /= increment_divisor
+  }
+}
+
+// Copies of one item often bid one after another, so they share their distances from the lots.
+type LastBidder { vector: List<F64> = [], distances: Models? = none }
+
+spec fn LastBidder.fits(self, on_offer: Models) -> Bool {
+  if @distances is some(known) { known.count == on_offer.count and known.width == 1 } else { true }
+}
+
+fn LastBidder.best_lot(edit self, vector: [F64], on_offer: Models, prices: [F64]) -> Int {
+  proved require @fits(on_offer) and vector.size == on_offer.width
+  proved require prices.size == on_offer.count and prices.size > 0
+  claim @fits(on_offer) and 0 <= result < prices.size
+  claim never panics
+
+  // One feature is already as quick to search as the distances would be.
+  if vector.size <= 1 or vector != @vector {
+    (@vector, @distances) = (copy vector, none)
+  } else if @distances is none {
+    @distances = on_offer.distances_from(vector)
+  }
+
+  if @distances is some(known) {
+    known.best_match([0.0], prices)
+  } else {
+    on_offer.best_match(vector, prices)
   }
 }
 

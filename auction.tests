@@ -109,3 +109,18 @@ test "two items that are far closer than any two models are still seated in orde
   models = Models.of([[0.0], [1.0 / 3.0], [2.0 / 3.0], [1.0]], 1)
   expect seat_items(features, Grid.new(:square, 4, 1), [], models).occupants == [1, 0, 2, 3]
 }
+
+// These distances are whole numbers, so their squares aren't rounded.
+test "a bidder that repeats the last one finds the lot that it would have alone" (seed: Int) {
+  var rng = random.new(seed), last_bidder = LastBidder {}
+  along = List.filled_by(1 + rng.below(40), _ => F64(rng.below(9)))
+  on_offer = Models.of(along.map(step => [3.0 * step, 4.0 * step]), 2)
+  var prices = List.filled(along.size, 0.0)
+  for _ in 0..50 {
+    step = F64(3 * rng.below(3))
+    vector = [3.0 * step, 4.0 * step]
+    best = last_bidder.best_lot(vector, on_offer, prices)
+    expect best == on_offer.best_match(vector, prices)
+    prices[best] += 10.0
+  }
+}

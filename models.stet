@@ -145,6 +145,22 @@ inline fn Leader.offer(edit self, index: Int, cost: F64) {
   if cost < @cost or wins_tie { (@index, @cost) = (index, cost) }
 }
 
+// Each model's distance from the example, as a model of one feature. These match 0 as well as the
+// originals match the example, and are quicker to search.
+internal simd fn Models.distances_from(self, example: [F64]) -> Models {
+  proved require example.size == @width
+  claim result.count == @count and result.width == 1
+  claim never panics
+
+  var distances = Models.new(@count, 1)
+  for block, edit strip in distances.strips {
+    squares = @squared_distances(block, example)
+    for lane in 0..lanes { strip[lane] = squares[lane].sqrt() }
+  }
+
+  distances
+}
+
 // Whether a vector has a twin, and its distance from the nearest one that isn't its twin. That's
 // infinity if they all are.
 internal data Spacing { has_twin: Bool, gap: F64 }
@@ -165,6 +181,8 @@ simd fn Models.spacing_of(self, example: [F64]) -> Spacing {
 
   var least = F64.infinity(), alike = 0
   for block in 0..@count.ceil_div(lanes) {
+    invariant 0 <= alike <= block * lanes
+
     distances = @squared_distances(block, example)
 
     // Once a twin is found, more of them change nothing.
