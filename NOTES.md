@@ -16,7 +16,7 @@ Rules 1 to 7 and 10 to 12 hold for a fresh gallery and for an updated one.
 8. No more settled items leave their earlier cells than I allowed. An item is settled if it isn't pinned, and its earlier cell is open and has no pin on it.
 9. The list of moves has exactly the items that moved.
 10. In a packed gallery, no gap is left that a later item could have filled. A pinned item can't fill one, and nor can a settled item once the allowance is used up.
-11. Identical items are grouped about as well as nearly identical ones, however full the grid is. On average over seeds, their total is at most about 1.2 times as large.
+11. Identical items are grouped about as well as nearly identical ones, however full the grid is, except in the cases that README.md gives under "Identical items".
 12. The differences that I'm given are those of my own features, so identical items differ by exactly 0.
 
 ## Other rules that a user would notice
@@ -24,7 +24,7 @@ Rules 1 to 7 and 10 to 12 hold for a fresh gallery and for an updated one.
 - The map is trained on the items themselves. Identical ones are shown to it a little blurred, by the seed, and so are any within about a billionth of the widest feature's range of each other.
 - A border needs an item on both sides. Borders with equal differences are in reading order, and `sharpest_borders` leaves out those with no difference.
 - Differences are rounded to about a trillionth of the widest feature's range, both for swaps and in the result, and a swap has to gain more than rounding could explain. With over 2,000 features the floats' own errors add to that, up to a billionth for the pixels of a 512 by 512 icon. The total is added up exactly, and then rounded to a float. A difference or a total that's too large for a float is reported as infinity, unless it's within the total's rounding of the largest float, and then it's reported as that.
-- An odd item, or a gap between families, doesn't scramble the rest, though the cells near it are rougher. That holds until it's about a million times their spread. From about a hundred thousand times, spare cells are worse at keeping repeated kinds apart. Past a million the seating can't tell them apart, and only swaps sort them.
+- An odd item, or a gap between families, doesn't scramble the rest, though the cells near it are rougher. That holds until it's about a million times their spread. Past a million the seating can't tell them apart, and only swaps sort them.
 - Pins bend the map, so a pinned item's lookalikes tend to gather around it. A pin that goes against the map's order still holds, but may sit among strangers.
 - A blocked cell parts the items on either side of it, but the map's pull reaches across it.
 - A pin or a blocked cell may be listed twice, and their order doesn't matter. A blocked cell outside the grid is an error.

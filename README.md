@@ -29,7 +29,7 @@ fn main() {
 }
 ```
 
-Two items differ by the straight-line distance between their lists, so scale each feature by how much it should count. Identical items are fine, and differ by exactly 0.
+Two items differ by the straight-line distance between their lists, so scale each feature by how much it should count.
 
 **One value that's over about a million times the others' spread makes the whole gallery rougher,** so don't mark a missing value with a number such as 999999999. Differences are rounded to about a trillionth of the widest feature's range, so beside an item at 1e15, those at 0, 1 and 2 have a difference of 0, and sit in any order.
 
@@ -104,6 +104,14 @@ fn main() {
 - **A packed update** gives newcomers the earliest free cells. If gaps are left among the items, the last unpinned items in reading order move up into the first gaps, however far that is, and then swaps follow. Those items are settled, so their moves aren't forced, and **each uses one of the allowance**. Gaps that it doesn't cover stay open, so with the default of 0, nothing moves up. If all that you did to a packed gallery was remove items, an allowance of one for each is enough. An allowance of the number of items is always enough.
 - **The moves** list each item that had an earlier cell and is now elsewhere, in item order. A `Move` has the `item`, `from`, `to` and `is_forced`, which means that the item wasn't settled.
 - **Failures.** It fails with an `ArrangeError` wherever `arrange` would. Otherwise it fails with an `EarlierCellsError` if there isn't one entry for each item, or else if two items give the same cell.
+
+## Identical items
+
+Identical items differ by exactly 0, and are usually grouped about as well as nearly identical ones. On average over seeds, their total is at most about 1.2 times what it would be if you added noise of 0.001 to each feature. There are three known cases in which they do worse:
+
+- **A feature is the same for every item.** Take 630 items on a square grid of 30 by 30, where item i has the features i mod 5, 0 and 0. Their total averages 35, against 12 with noise. With the first feature alone, it's 8 against 7, so leave constant features out.
+- **The total is near 0.** If there's room to keep the kinds almost apart, a few more borders make a large ratio. Three colors that fill 90% of a grid of 24 by 24 gave 0.5, against 0.07 with noise.
+- **One item is far off.** If it's over about 100,000 times the others' spread away, a grid with cells to spare can have about twice the total.
 
 ## Speed
 
