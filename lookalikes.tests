@@ -654,6 +654,34 @@ test "an item from outside the grid goes where its neighbors differ least on ave
   expect updated.moves == [Move { item: 3, from: at(7, 7), to: at(1, 1), is_forced: true }]
 }
 
+test "a change from squares to hexagons moves nothing, and adds a border" {
+  earlier: List<Cell?> = [at(0, 0), at(1, 0), at(0, 1), at(1, 1)]
+  updated = update(numbers([0, 1, 3, 7]), Grid.new(:hexagonal, 2, 2), earlier)
+  expect picture(updated.gallery, [0, 1, 3, 7]) == "0 1 3 7" and updated.moves.is_empty()
+  expect updated.gallery.borders.map(border => border.difference) == [6.0, 4.0, 3.0, 2.0, 1.0]
+  expect updated.gallery.borders[3] == Border { a: at(1, 0), b: at(0, 1), difference: 2.0 }
+  expect updated.gallery.total_difference() == 16.0
+}
+
+test "two items that are pinned to each other's cells are both forced to move" {
+  earlier: List<Cell?> = [at(0, 0), at(1, 0), at(0, 1), at(1, 1)]
+  pins = [Pin { item: 0, cell: at(1, 1) }, Pin { item: 3, cell: at(0, 0) }]
+  updated = update(numbers([0, 1, 3, 7]), Grid.new(:square, 2, 2), earlier, pins)
+  expect updated.moves == [
+    Move { item: 0, from: at(0, 0), to: at(1, 1), is_forced: true },
+    Move { item: 3, from: at(1, 1), to: at(0, 0), is_forced: true },
+  ]
+  expect updated.gallery.total_difference() == 14.0
+}
+
+test "an item whose cell is now blocked is forced into a free one" {
+  grid = Grid.new(:square, 4, 1, blocked: [at(1, 0)])
+  updated = update(numbers([0, 1, 3]), grid, [at(0, 0), at(1, 0), at(3, 0)])
+  expect updated.moves == [Move { item: 1, from: at(1, 0), to: at(2, 0), is_forced: true }]
+  expect updated.gallery.borders == [Border { a: at(2, 0), b: at(3, 0), difference: 2.0 }]
+  expect updated.gallery.total_difference() == 2.0
+}
+
 test "an earlier cell may be as far outside the grid as a cell can be" {
   from = at(each(Int.min_value(), -1, Int.max_value()), each(Int.min_value(), 0, Int.max_value()))
   expect update(numbers([1, 2]), row_of(2), [at(0, 0), from]).moves
@@ -847,6 +875,16 @@ test "nothing is trained for a lone newcomer, or for one to each hundred settled
   expect updated.moves.is_empty()
 }
 
+test "a small batch trades cells at any distance, even with a swap reach of 0" {
+  var values = List.filled_by(202, item => item)
+  var earlier: List<Cell?> = List.filled_by(202, item => at(item, 0))
+  (values[10], earlier[10]) = (20, none)
+  (values[150], earlier[150]) = (-5, none)
+  updated = update(numbers(values), row_of(202), earlier, [], Options { swap_reach: 0 })
+  expect updated.gallery.seats[10] == at(150, 0) and updated.gallery.seats[150] == at(10, 0)
+  expect updated.moves.is_empty() and updated.gallery.total_difference() == 487.0
+}
+
 test "each move that's allowed can make the gallery smoother" {
   values = [0, 20, 30, 10]
   earlier: List<Cell?> = [at(0, 0), at(1, 0), at(2, 0), none]
@@ -954,6 +992,13 @@ test "a pin holds in a packed gallery, among the first cells or past them" {
   expect ["0 10 . . 20 .", "10 0 . . 20 ."].has(picture(past, values))
 }
 
+test "items with no features are packed, and have no sharpest border" {
+  gallery = arrange([[], [], []], Grid.new(:square, 2, 2), options: packed_options)
+  expect Set.of(gallery.seats) == Set.of([at(0, 0), at(1, 0), at(0, 1)])
+  expect gallery.borders.map(border => border.difference) == [0.0, 0.0]
+  expect gallery.total_difference() == 0.0 and gallery.sharpest_borders(2).is_empty()
+}
+
 test "packing accepts no items, and refuses too many with the usual error" {
   grid = Grid.new(:square, 3, 2)
   empty = arrange([], grid, options: packed_options)
@@ -1007,6 +1052,14 @@ test "a packed update's newcomer takes the earliest free cell, and not the one t
   updated = update(numbers(values), grid, earlier, [], Options { packed }, allowance: 0)
   expect updated.gallery.seats[3] == cell and updated.gallery.total_difference() == total
   expect updated.moves.is_empty()
+}
+
+test "on a narrower grid, a packed update moves only the item that lost its column" {
+  earlier: List<Cell?> = [at(0, 0), at(1, 0), at(2, 0), at(0, 1)]
+  updated = update(numbers([0, 1, 3, 7]), Grid.new(:square, 2, 3), earlier, [], packed_options)
+  expect updated.moves == [Move { item: 2, from: at(2, 0), to: at(1, 1), is_forced: true }]
+  expect picture(updated.gallery, [0, 1, 3, 7]) == "0 1 7 3 . ."
+  expect updated.gallery.total_difference() == 14.0
 }
 
 test "with no allowance, a packed update's newcomers take the earliest free cells" (
