@@ -1,15 +1,8 @@
 import random
 
-fn at(column: Int, row: Int) -> Cell { Cell { column, row } }
-
-fn numbers(values: [Int]) -> List<List<F64>> { values.map(value => List.filled(1, F64(value))) }
-
-// What each cell holds, in reading order, with a dot for no item.
-fn picture(gallery: Gallery, values: [Int]) -> Text {
-  gallery.grid.cells()
-    .map(cell => gallery.item_at(cell).map(item => "{values[item]}") else ".")
-    .join(" ")
-}
+import ./support/items { numbers, random_items, ratings }
+import ./tests/helpers/requests { Change, Few, Level, Plans, Reach, Request, Sketch, large_request }
+import ./tests/helpers/shorthand { at, picture, row_of }
 
 test "numbers line up in order, starting from the pinned one" {
   values = [5, 2, 7, 0, 3, 6, 1, 4]
@@ -34,33 +27,6 @@ test "too many items is an error, and no time goes on training" {
   endless = Options { rounds: Int.max_value() }
   expect arrange(numbers([1, 2, 3, 4]), grid, options: endless) fails :too_many_items(4, 3)
 }
-
-// A generated request, described cell by cell so that it always makes sense. The features have few
-// values, so there are many ties.
-type Level = Int where 0 <= it <= 5
-type Plan = blocked | empty | loose(Level, Level) | pinned(Level, Level)
-type Plans = List<Plan> where it.size <= 24
-type Columns = Int where 1 <= it <= 6
-data Sketch { shape: Shape, columns: Columns, plans: Plans, seed: Int }
-data Request { items: List<List<F64>>, grid: Grid, pins: List<Pin>, options: Options }
-
-fn Sketch.request(self) -> Request {
-  var items = List<List<F64>>(), blocked = List<Cell>(), pins = List<Pin>()
-  for index, plan in @plans {
-    cell = at(index % @columns, index / @columns)
-    if plan is :pinned(_, _) { pins.push(Pin { item: items.size, cell }) }
-    match plan {
-      :blocked => blocked.push(cell)
-      :empty => {}
-      :loose(x, y) | :pinned(x, y) => items.push([F64(x), F64(y)])
-    }
-  }
-
-  grid = Grid.new(@shape, @columns, @plans.size.ceil_div(@columns), blocked)
-  Request { items, grid, pins, options: Options { seed: @seed, rounds: 3 } }
-}
-
-fn Request.run(self) -> Gallery { arrange(@items, @grid, @pins, @options) }
 
 test "every item gets one open cell of its own, and pins hold" (sketch: Sketch) {
   asked = sketch.request()
@@ -112,18 +78,12 @@ fn plain_total(asked: Request, seats: [Cell]) -> F64 {
   total
 }
 
-fn Request.with_reach(self, swap_reach: Size) -> Request {
-  Request { ..self, options: Options { ..@options, swap_reach } }
-}
-
 test "swaps change the seating only for the better, and fill the same cells" (sketch: Sketch) {
   asked = sketch.request()
   (before, after) = (asked.with_reach(0).run().seats, asked.run().seats)
   expect before == after or plain_total(asked, after) < plain_total(asked, before)
   expect Set.of(before) == Set.of(after)
 }
-
-type Reach = Int where 1 <= it <= 6
 
 test "no swap within reach is left that would lower the total" (sketch: Sketch, reach: Reach) {
   asked = sketch.request().with_reach(reach)
@@ -255,11 +215,6 @@ test "a swap that only gains by rounding isn't kept" {
   expect asked.run().seats == asked.with_reach(0).run().seats
 }
 
-fn random_items(count: Int, width: Int, seed: Int) -> List<List<F64>> {
-  var rng = random.new(seed)
-  List.filled_by(count, _ => List.filled_by(width, _ => rng.float()))
-}
-
 test "each seed, and each number of rounds, gives an arrangement of its own" {
   // On a much smaller grid, two runs may well settle on the same arrangement.
   (items, grid) = (random_items(100, 3, 1), Grid.new(each(Shape.all), 10, 10))
@@ -352,31 +307,6 @@ test "a difference or a total is infinity only if it's too large for a float" (s
 fn is_reported_as(length: F64, reported: F64, border_count: Int) -> Bool {
   if length > 1.0 { return reported == F64.infinity() }
   (reported / F64.max_value() - length).abs() <= 2e-12 * F64(border_count)
-}
-
-// A larger request, of up to 400 cells and 40 features, in units of any size. It's drawn from a
-// seed, since generated sizes lean toward the small ones that a Sketch already covers.
-fn large_request(seed: Int) -> Request {
-  var rng = random.new(seed)
-  (columns, rows, width) = (1 + rng.below(20), 1 + rng.below(20), rng.below(41))
-  levels = [2, 5, 1_000_000][rng.below(3)]
-  unit = [1e-200, 0.1, 1.0, 1e200][rng.below(4)]
-  offsets = List.filled_by(width, _ => rng.below(2001) - 1000)
-
-  // One cell in this many is blocked, another is empty, and a third is pinned.
-  rarity = [4, 20, 1000][rng.below(3)]
-  var items = List<List<F64>>(), blocked = List<Cell>(), pins = List<Pin>()
-  for index in 0..columns * rows {
-    (cell, kind) = (at(index % columns, index / columns), rng.below(rarity))
-    if kind == 0 { blocked.push(cell) }
-    if kind == 2 { pins.push(Pin { item: items.size, cell }) }
-    if kind >= 2 {
-      items.push(offsets.map(offset => F64(offset + rng.below(levels)) * unit))
-    }
-  }
-
-  grid = Grid.new(Shape.all[rng.below(2)], columns, rows, blocked)
-  Request { items, grid, pins, options: Options { seed, rounds: 1, swap_reach: rng.below(4) } }
 }
 
 // The most that rounding may change a difference by, which is a trillionth of the widest range.
@@ -481,11 +411,6 @@ test "however often items repeat, their neighbors are their own kind when there'
 
   between_kinds = borders.count(border => border.difference > 0.0)
   expect between_kinds < borders.size / 500
-}
-
-// Item i has the one feature i mod `kinds`.
-fn ratings(count: Size, kinds: Int) -> List<List<F64>> {
-  numbers(List.filled_by(count, item => item % kinds))
 }
 
 test "five kinds of identical items make five runs in a row, which an update leaves alone" {
@@ -620,8 +545,6 @@ test "an odd item, however far off, leaves the rest about as smooth" (seed: Int)
 
 // Updates
 
-fn row_of(columns: Int) -> Grid { Grid.new(:square, columns, 1) }
-
 test "a newcomer sits beside its lookalike, and not in a lonely cell" {
   values = [0, 10, 100, 90]
   updated = update(numbers(values), row_of(7), [at(0, 0), at(1, 0), at(6, 0), none])
@@ -716,28 +639,6 @@ test "an update reports a fresh request's faults first, then the count, then a s
   pins = [Pin { item: 3, cell: at(0, 0) }]
   expect update(items, row_of(3), [], pins, endless) fails :unknown_item(_)
 }
-
-// A request with a past. Each item is new, or was in a cell that may now be blocked, pinned or just
-// outside the grid.
-data Change { asked: Request, earlier: List<Cell?> }
-
-fn Request.with_past(self, seed: Int) -> Change {
-  var rng = random.new(seed)
-  var cells = Grid.new(:square, @grid.columns + rng.below(2), @grid.rows + rng.below(2)).cells()
-  rng.shuffle(edit cells)
-  share_new = [0.0, 0.1, 0.3, 0.8][rng.below(4)]
-  earlier: List<Cell?> =
-    cells[..@items.size].map(cell => if rng.float() < share_new { none } else { cell })
-  Change { asked: self, earlier }
-}
-
-type Few = Int where 0 <= it <= 8
-
-fn Change.run(self, allowance: MoveCount = 0) -> Update {
-  update(@asked.items, @asked.grid, @earlier, @asked.pins, @asked.options, allowance)
-}
-
-fn Request.is_pinned(self, item: Int) -> Bool { @pins.any(pin => pin.item == item) }
 
 fn Change.is_settled(self, item: Int) -> Bool {
   cell = @earlier[item] else return false
@@ -960,10 +861,6 @@ test "updating with nothing changed gives the same gallery" (sketch: Sketch, all
 
 const packed_options = Options { packed: true }
 
-fn Request.packed(self) -> Request {
-  Request { ..self, options: Options { ..@options, packed: true } }
-}
-
 test "packed items fill the first cells, and the spare ones are open and empty" {
   grid = Grid.new(:square, 3, 2)
   gallery = arrange(numbers([0, 10, 20, 30]), grid, options: packed_options)
@@ -1024,11 +921,6 @@ test "packed colors are about as smooth as when the spare cells are blocked by h
   }
 
   expect packed_sum <= 1.1 * by_hand_sum
-}
-
-// The open cells that aren't taken, in reading order.
-fn Request.free_cells(self, taken: [Cell]) -> List<Cell> {
-  @grid.cells().filter(cell => @grid.is_open(cell) and not taken.has(cell))
 }
 
 test "a packed gallery fills its pins' cells and the earliest others" (sketch: Sketch) {
