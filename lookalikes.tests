@@ -1,6 +1,13 @@
 import random
 
 import ./support/items { numbers, random_items, ratings }
+import ./tests/helpers/expectations {
+  expect_allowance_used_up, expect_everyone_seated, expect_plain_borders,
+}
+import ./tests/helpers/plain {
+  most_rounding, plain_borders, plain_cell_for_last, plain_movers, plain_moves, plain_total,
+  settled_items, useful_swaps,
+}
 import ./tests/helpers/requests { Change, Few, Level, Plans, Reach, Request, Sketch, large_request }
 import ./tests/helpers/shorthand { at, picture, row_of }
 
@@ -33,49 +40,10 @@ test "every item gets one open cell of its own, and pins hold" (sketch: Sketch) 
   expect_everyone_seated(asked, asked.run())
 }
 
-fn expect_everyone_seated(asked: Request, gallery: Gallery) {
-  expect gallery.seats.size == asked.items.size
-  expect gallery.seats.all(cell => asked.grid.is_open(cell))
-  expect Set.of(gallery.seats).size == asked.items.size
-  expect asked.pins.all(pin => gallery.seats[pin.item] == pin.cell)
-  expect asked.grid.cells().all(cell => gallery.item_at(cell) == gallery.seats.find(cell))
-}
-
 test "the same request gives the same gallery, however its pins are listed" (sketch: Sketch) {
   asked = sketch.request()
   repeated = Request { ..asked, pins: asked.pins.reversed() + asked.pins }
   expect asked.run().seats == repeated.run().seats
-}
-
-// A plain model, which shares nothing with the package's code: the cells' centers, and from them
-// the distance between each two items that sit side by side.
-fn plain_borders(asked: Request, seats: [Cell]) -> Map<(Cell, Cell), F64> {
-  is_hexagonal = asked.grid.shape is :hexagonal
-  var borders = Map<(Cell, Cell), F64>()
-  for i, a in seats {
-    for j, b in seats {
-      across = F64(a.column - b.column)
-        + if is_hexagonal { F64(a.row % 2 - b.row % 2) / 2.0 } else { 0.0 }
-      down = F64(a.row - b.row) * if is_hexagonal { 0.866 } else { 1.0 }
-      if (a.row, a.column) < (b.row, b.column) and across.hypot(down) < 1.01 {
-        borders[(a, b)] = plain_distance(asked.items[i], asked.items[j])
-      }
-    }
-  }
-
-  borders
-}
-
-fn plain_distance(p: [F64], q: [F64]) -> F64 {
-  var distance = 0.0
-  for axis, value in p { distance = distance.hypot(value - q[axis]) }
-  distance
-}
-
-fn plain_total(asked: Request, seats: [Cell]) -> F64 {
-  var total = 0.0
-  for _, difference in plain_borders(asked, seats) { total += difference }
-  total
 }
 
 test "swaps change the seating only for the better, and fill the same cells" (sketch: Sketch) {
@@ -113,18 +81,6 @@ test "the sharpest border is where two families meet" {
 test "the borders are those of the seating, each once, largest first" (sketch: Sketch) {
   asked = sketch.request()
   expect_plain_borders(asked, asked.run())
-}
-
-fn expect_plain_borders(asked: Request, gallery: Gallery) {
-  var expected = plain_borders(asked, gallery.seats)
-  for border in gallery.borders {
-    expect expected.swap_remove((border.a, border.b)) is some(difference)
-      and (border.difference - difference).abs() < 1e-10
-  }
-
-  expect expected.is_empty()
-  expect gallery.borders.map(border => -border.difference).is_sorted()
-  expect (gallery.total_difference() - plain_total(asked, gallery.seats)).abs() < 1e-9
 }
 
 test "a shuffled sheet of points is put back together" {
@@ -309,21 +265,10 @@ fn is_reported_as(length: F64, reported: F64, border_count: Int) -> Bool {
   (reported / F64.max_value() - length).abs() <= 2e-12 * F64(border_count)
 }
 
-// The most that rounding may change a difference by, which is a trillionth of the widest range.
-fn Request.rounding(self) -> F64 {
-  var widest = 0.0
-  for axis in 0..(@items.first()?.size else 0) {
-    values = @items.map(item => item[axis]).sorted_by(value => value)
-    widest = max(widest, values[values.size - 1] - values[0])
-  }
-
-  widest * 1e-12
-}
-
 test "a large gallery's borders and total are those of the plain model" (seed: Int) {
   set_time_limit(120s)
   asked = large_request(seed)
-  (gallery, rounding) = (asked.run(), asked.rounding())
+  (gallery, rounding) = (asked.run(), most_rounding(asked))
   var expected = plain_borders(asked, gallery.seats), total = 0.0
   for border in gallery.borders {
     difference = expected.swap_remove((border.a, border.b)) else F64.nan()
@@ -340,55 +285,10 @@ test "a large gallery's borders and total are those of the plain model" (seed: I
     .is_sorted()
 }
 
-// How much it would lower the total to swap the items in two cells.
-fn plain_gain(
-  asked: Request,
-  gallery: Gallery,
-  sides: Map<Cell, List<Cell>>,
-  a: Cell,
-  b: Cell,
-) -> F64 {
-  var gain = 0.0
-  for (here, there) in [(a, b), (b, a)] {
-    for beside in sides[here].filter(cell => cell != there) {
-      [leaving, coming, staying] = [here, there, beside].filter_map(cell => gallery.item_at(cell))
-        else panic("the three cells hold items")
-      gain += plain_distance(asked.items[leaving], asked.items[staying])
-      gain -= plain_distance(asked.items[coming], asked.items[staying])
-    }
-  }
-
-  gain
-}
-
 test "a large gallery has no swap left within reach that would lower the total" (seed: Int) {
   set_time_limit(120s)
   asked = large_request(seed)
   expect useful_swaps(asked, asked.run()).is_empty()
-}
-
-// The pairs of unpinned items within reach whose swap would lower the total by more than rounding.
-fn useful_swaps(asked: Request, gallery: Gallery) -> List<(Int, Int)> {
-  rounding = asked.rounding()
-  var sides = Map.of(gallery.seats, cell => (cell, List<Cell>()))
-  for (a, b), _ in plain_borders(asked, gallery.seats) {
-    sides[a].push(b)
-    sides[b].push(a)
-  }
-
-  loose = List.filled_by(asked.items.size, item => item).filter(item => not asked.is_pinned(item))
-  var useful = List<(Int, Int)>()
-  for done, i in loose {
-    for j in loose[..done] {
-      (a, b) = (gallery.seats[i], gallery.seats[j])
-      if max((a.column - b.column).abs(), (a.row - b.row).abs()) <= asked.options.swap_reach {
-        // A gain of 24 steps isn't taken, and each of its 24 differences may be off by half a step.
-        if not plain_gain(asked, gallery, sides, a, b) <= 36.0 * rounding { useful.push((i, j)) }
-      }
-    }
-  }
-
-  useful
 }
 
 test "three kinds of identical items keep apart when there's room" {
@@ -640,21 +540,10 @@ test "an update reports a fresh request's faults first, then the count, then a s
   expect update(items, row_of(3), [], pins, endless) fails :unknown_item(_)
 }
 
-fn Change.is_settled(self, item: Int) -> Bool {
-  cell = @earlier[item] else return false
-  not @asked.is_pinned(item)
-    and @asked.grid.is_open(cell)
-    and not @asked.pins.any(pin => pin.cell == cell)
-}
-
-fn Change.settled(self) -> List<Int> {
-  List.filled_by(@earlier.size, item => item).filter(item => @is_settled(item))
-}
-
 test "with no allowance, every settled item keeps its cell" (sketch: Sketch, seed: Int) {
   change = sketch.request().with_past(seed)
   seats = change.run().gallery.seats
-  expect change.settled().all(item => seats[item] == change.earlier[item])
+  expect settled_items(change).all(item => seats[item] == change.earlier[item])
 }
 
 test "an updated gallery keeps the rules of a fresh one" (
@@ -670,22 +559,10 @@ test "an updated gallery keeps the rules of a fresh one" (
   expect Change { ..change, asked: repeated }.run(allowance).gallery.seats == gallery.seats
 }
 
-fn Change.plain_moves(self, seats: [Cell]) -> List<Move> {
-  List
-    .filled_by(seats.size, item => item)
-    .filter_map(item => Move {
-      item,
-      from: try @earlier[item],
-      to: seats[item],
-      is_forced: not @is_settled(item),
-    })
-    .filter(move => move.from != move.to)
-}
-
 test "the moves are exactly the items that moved" (sketch: Sketch, seed: Int, allowance: Few) {
   change = sketch.request().with_past(seed)
   updated = change.run(allowance)
-  expect updated.moves == change.plain_moves(updated.gallery.seats)
+  expect updated.moves == plain_moves(change, updated.gallery.seats)
 }
 
 test "if no item is settled, an update arranges afresh" (
@@ -694,22 +571,9 @@ test "if no item is settled, an update arranges afresh" (
   allowance: Few,
 ) {
   var change = sketch.request().with_past(seed)
-  for item in change.settled() { change.earlier[item] = none }
+  for item in settled_items(change) { change.earlier[item] = none }
   (updated, fresh) = (change.run(allowance).gallery, change.asked.run())
   expect updated.seats == fresh.seats and updated.borders == fresh.borders
-}
-
-// The cell that the ticket gives to the last item, when the others are in these seats.
-fn plain_cell_for_last(asked: Request, seats: [Cell]) -> Cell? {
-  var best: Cell? = none, least = F64.infinity()
-  for cell in asked.grid.cells().filter(cell => asked.grid.is_open(cell) and not seats.has(cell)) {
-    differences = plain_borders(asked, seats + [cell])
-      .filter_map((ends, difference) => if [ends.0, ends.1].has(cell) { difference } else { none })
-    mean = if differences.is_empty() { 1e9 } else { differences.sum() / F64(differences.size) }
-    if mean < least - 1e-9 { (best, least) = (cell, mean) }
-  }
-
-  best
 }
 
 test "a lone newcomer takes the cell that the plain model gives" (
@@ -821,31 +685,20 @@ test "an allowance only adds swaps that lower the total" (
   expect Set.of(before) == Set.of(after)
 }
 
-fn Change.expect_allowance_used_up(self, allowance: MoveCount) {
-  gallery = @run(allowance).gallery
-  settled = @settled()
-  expect settled.count(item => gallery.seats[item] != @earlier[item]) <= allowance
-  for (i, j) in useful_swaps(@asked, gallery) {
-    var swapped = copy gallery.seats
-    swapped.swap(i, j)
-    expect settled.count(item => swapped[item] != @earlier[item]) > allowance
-  }
-}
-
 test "the allowance holds, and no useful swap is left that fits it" (
   sketch: Sketch,
   seed: Int,
   reach: Reach,
 ) {
   change = sketch.request().with_reach(reach).with_past(seed)
-  for allowance in 0..=8 { change.expect_allowance_used_up(allowance) }
+  for allowance in 0..=8 { expect_allowance_used_up(change, allowance) }
 }
 
 test "a large update keeps to its allowance, and leaves no useful swap that fits" (seed: Int) {
   set_time_limit(120s)
   change = large_request(seed).with_past(seed)
   var rng = random.new(seed)
-  change.expect_allowance_used_up(rng.below(change.earlier.size + 1))
+  expect_allowance_used_up(change, rng.below(change.earlier.size + 1))
 }
 
 test "updating with nothing changed gives the same gallery" (sketch: Sketch, allowance: Few) {
@@ -960,10 +813,11 @@ test "with no allowance, a packed update's newcomers take the earliest free cell
 ) {
   change = sketch.request().packed().with_past(seed)
   (asked, gallery) = (change.asked, change.run().gallery)
-  held = asked.pins.map(pin => pin.cell) + change.settled().filter_map(item => change.earlier[item])
+  held =
+    asked.pins.map(pin => pin.cell) + settled_items(change).filter_map(item => change.earlier[item])
   earliest = asked.free_cells(held)
   expect Set.of(gallery.seats) == Set.of(held + earliest[..asked.items.size - held.size])
-  expect change.settled().all(item => gallery.seats[item] == change.earlier[item])
+  expect settled_items(change).all(item => gallery.seats[item] == change.earlier[item])
 }
 
 test "if no item is settled, a packed update arranges afresh" (
@@ -972,7 +826,7 @@ test "if no item is settled, a packed update arranges afresh" (
   allowance: Few,
 ) {
   var change = sketch.request().packed().with_past(seed)
-  for item in change.settled() { change.earlier[item] = none }
+  for item in settled_items(change) { change.earlier[item] = none }
   expect change.run(allowance).gallery.seats == change.asked.run().seats
 }
 
@@ -1060,25 +914,18 @@ test "a newcomer fills a gap before any item moves up, and a pinned item never d
   expect updated.moves == [Move { item: 2, from: at(4, 0), to: at(2, 0), is_forced: false }]
 }
 
-// A plain model of a packed update. The items whose cells are past those that a fresh gallery fills
-// have to move up, and the last of them go first.
-fn Change.plain_movers(self, allowance: MoveCount) -> List<Int> {
-  pinned = @asked.pins.map(pin => pin.cell)
-  spare = @asked.free_cells(pinned)[@asked.items.size - pinned.size..]
-  stragglers = spare.filter_map(cell => @settled().first_where(item => @earlier[item] == cell))
-  copy stragglers.last_items(min(allowance, stragglers.size))
-}
-
-fn Change.expect_packed(self, allowance: MoveCount) {
-  (updated, movers) = (@run(allowance), @plain_movers(allowance))
-  staying = @settled().filter(item => not movers.has(item)).filter_map(item => @earlier[item])
-  held = @asked.pins.map(pin => pin.cell) + staying
-  earliest = @asked.free_cells(held)
-  expect Set.of(updated.gallery.seats) == Set.of(held + earliest[..@earlier.size - held.size])
-  expect updated.gallery.grid == @asked.grid
-  expect updated.moves == @plain_moves(updated.gallery.seats)
-  expect_everyone_seated(@asked, updated.gallery)
-  @expect_allowance_used_up(allowance)
+fn expect_packed(change: Change, allowance: MoveCount) {
+  (updated, movers) = (change.run(allowance), plain_movers(change, allowance))
+  staying = settled_items(change)
+    .filter(item => not movers.has(item))
+    .filter_map(item => change.earlier[item])
+  held = change.asked.pins.map(pin => pin.cell) + staying
+  earliest = change.asked.free_cells(held)
+  expect Set.of(updated.gallery.seats) == Set.of(held + earliest[..change.earlier.size - held.size])
+  expect updated.gallery.grid == change.asked.grid
+  expect updated.moves == plain_moves(change, updated.gallery.seats)
+  expect_everyone_seated(change.asked, updated.gallery)
+  expect_allowance_used_up(change, allowance)
 }
 
 test "a packed update fills the plain model's cells, and keeps to its allowance" (
@@ -1087,7 +934,7 @@ test "a packed update fills the plain model's cells, and keeps to its allowance"
 ) {
   change = sketch.request().packed().with_past(seed)
   for allowance in [0, 1, 2, 3, 5, 24] {
-    change.expect_packed(allowance)
+    expect_packed(change, allowance)
     expect_plain_borders(change.asked, change.run(allowance).gallery)
   }
 }
@@ -1096,7 +943,7 @@ test "a large packed update does too" (seed: Int) {
   set_time_limit(120s)
   change = large_request(seed).packed().with_past(seed)
   var rng = random.new(seed)
-  change.expect_packed(rng.below(change.earlier.size / 4 + 1))
+  expect_packed(change, rng.below(change.earlier.size / 4 + 1))
 }
 
 test "without swaps, only the last items move up, into cells after the newcomers'" (
@@ -1106,7 +953,7 @@ test "without swaps, only the last items move up, into cells after the newcomers
 ) {
   change = sketch.request().packed().with_reach(0).with_past(seed)
   (unmoved, moved) = (change.run().gallery.seats, change.run(allowance).gallery.seats)
-  movers = change.plain_movers(allowance)
+  movers = plain_movers(change, allowance)
   for item, cell in moved { expect (cell != unmoved[item]) == movers.has(item) }
 }
 
