@@ -40,10 +40,17 @@ test "every item gets one open cell of its own, and pins hold" (sketch: Sketch) 
   expect_everyone_seated(asked, asked.run())
 }
 
-test "the same request gives the same gallery, however its pins are listed" (sketch: Sketch) {
-  asked = sketch.request()
-  repeated = Request { ..asked, pins: asked.pins.reversed() + asked.pins }
-  expect asked.run().seats == repeated.run().seats
+test "the same request gives the same gallery, however its pins are listed" (
+  sketch: Sketch,
+  seed: Int,
+  allowance: Few,
+) {
+  for asked in sketch.unpacked_and_packed() {
+    repeated = Request { ..asked, pins: asked.pins.reversed() + asked.pins }
+    expect repeated.run().seats == asked.run().seats
+    expect repeated.with_past(seed).run(allowance).gallery.seats
+      == asked.with_past(seed).run(allowance).gallery.seats
+  }
 }
 
 test "swaps change the seating only for the better, and fill the same cells" (sketch: Sketch) {
@@ -268,21 +275,7 @@ fn is_reported_as(length: F64, reported: F64, border_count: Int) -> Bool {
 test "a large gallery's borders and total are those of the plain model" (seed: Int) {
   set_time_limit(120s)
   asked = large_request(seed)
-  (gallery, rounding) = (asked.run(), most_rounding(asked))
-  var expected = plain_borders(asked, gallery.seats), total = 0.0
-  for border in gallery.borders {
-    difference = expected.swap_remove((border.a, border.b)) else F64.nan()
-    expect (border.difference - difference).abs() <= rounding
-    total += difference
-  }
-
-  expect expected.is_empty()
-  expect (gallery.total_difference() - total).abs() <= rounding * F64(gallery.borders.size)
-  expect gallery.borders
-    .map(
-      border => (-border.difference, border.a.row, border.a.column, border.b.row, border.b.column)
-    )
-    .is_sorted()
+  expect_plain_borders(asked, asked.run())
 }
 
 test "a large gallery has no swap left within reach that would lower the total" (seed: Int) {
@@ -405,6 +398,7 @@ test "identical items are grouped about as well as nearly identical ones" {
 
     gallery = asked.run()
     expect_plain_borders(asked, gallery)
+    expect (gallery.total_difference() - plain_total(asked, gallery.seats)).abs() < 1e-9
     identical_sum += gallery.total_difference()
     noisy_sum += plain_total(asked, noisy.run().seats)
   }
@@ -555,8 +549,6 @@ test "an updated gallery keeps the rules of a fresh one" (
   (asked, gallery) = (change.asked, change.run(allowance).gallery)
   expect_everyone_seated(asked, gallery)
   expect_plain_borders(asked, gallery)
-  repeated = Request { ..asked, pins: asked.pins.reversed() + asked.pins }
-  expect Change { ..change, asked: repeated }.run(allowance).gallery.seats == gallery.seats
 }
 
 test "the moves are exactly the items that moved" (sketch: Sketch, seed: Int, allowance: Few) {
@@ -570,10 +562,12 @@ test "if no item is settled, an update arranges afresh" (
   seed: Int,
   allowance: Few,
 ) {
-  var change = sketch.request().with_past(seed)
-  for item in settled_items(change) { change.earlier[item] = none }
-  (updated, fresh) = (change.run(allowance).gallery, change.asked.run())
-  expect updated.seats == fresh.seats and updated.borders == fresh.borders
+  for asked in sketch.unpacked_and_packed() {
+    var change = asked.with_past(seed)
+    for item in settled_items(change) { change.earlier[item] = none }
+    (updated, fresh) = (change.run(allowance).gallery, asked.run())
+    expect updated.seats == fresh.seats and updated.borders == fresh.borders
+  }
 }
 
 test "a lone newcomer takes the cell that the plain model gives" (
@@ -702,12 +696,13 @@ test "a large update keeps to its allowance, and leaves no useful swap that fits
 }
 
 test "updating with nothing changed gives the same gallery" (sketch: Sketch, allowance: Few) {
-  asked = sketch.request()
-  before = asked.run()
-  updated = Change { asked, earlier: before.seats.map(cell => cell) }.run(allowance)
-  expect updated.gallery.seats == before.seats and updated.gallery.borders == before.borders
-  expect updated.gallery.total_difference() == before.total_difference()
-  expect updated.moves.is_empty()
+  for asked in sketch.unpacked_and_packed() {
+    before = asked.run()
+    updated = Change { asked, earlier: before.seats.map(cell => cell) }.run(allowance)
+    expect updated.gallery.seats == before.seats and updated.gallery.borders == before.borders
+    expect updated.gallery.total_difference() == before.total_difference()
+    expect updated.moves.is_empty()
+  }
 }
 
 // Packed galleries
@@ -786,8 +781,6 @@ test "a packed gallery fills its pins' cells and the earliest others" (sketch: S
   expect_everyone_seated(asked, gallery)
   expect_plain_borders(asked, gallery)
   expect useful_swaps(asked, gallery).is_empty()
-  repeated = Request { ..asked, pins: asked.pins.reversed() + asked.pins }
-  expect repeated.run().seats == gallery.seats
 }
 
 test "a packed update's newcomer takes the earliest free cell, and not the one that suits it best" {
@@ -818,16 +811,6 @@ test "with no allowance, a packed update's newcomers take the earliest free cell
   earliest = asked.free_cells(held)
   expect Set.of(gallery.seats) == Set.of(held + earliest[..asked.items.size - held.size])
   expect settled_items(change).all(item => gallery.seats[item] == change.earlier[item])
-}
-
-test "if no item is settled, a packed update arranges afresh" (
-  sketch: Sketch,
-  seed: Int,
-  allowance: Few,
-) {
-  var change = sketch.request().packed().with_past(seed)
-  for item in settled_items(change) { change.earlier[item] = none }
-  expect change.run(allowance).gallery.seats == change.asked.run().seats
 }
 
 test "colors that are added to a packed gallery are about as smooth as with cells blocked by hand" {
@@ -968,13 +951,4 @@ test "a packed update's swaps only lower the total" (sketch: Sketch, seed: Int, 
   after = Change { asked, earlier }.run(allowance).gallery.seats
   expect before == after or plain_total(asked, after) < plain_total(asked, before)
   expect Set.of(before) == Set.of(after)
-}
-
-test "updating a packed gallery with nothing changed moves nothing" (
-  sketch: Sketch,
-  allowance: Few,
-) {
-  asked = sketch.request().packed()
-  before = asked.run().seats
-  expect Change { asked, earlier: before.map(cell => cell) }.run(allowance).gallery.seats == before
 }

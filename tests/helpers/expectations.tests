@@ -2,7 +2,7 @@
 
 import lookalikes { Gallery, MoveCount }
 
-import ./plain { plain_borders, plain_total, settled_items, useful_swaps }
+import ./plain { most_rounding, plain_borders, settled_items, useful_swaps }
 import ./requests { Change, Request }
 
 pub fn expect_everyone_seated(asked: Request, gallery: Gallery) {
@@ -13,16 +13,23 @@ pub fn expect_everyone_seated(asked: Request, gallery: Gallery) {
   expect asked.grid.cells().all(cell => gallery.item_at(cell) == gallery.seats.find(cell))
 }
 
+// The gallery has the plain model's borders and total, to within rounding, and they're ranked.
 pub fn expect_plain_borders(asked: Request, gallery: Gallery) {
-  var expected = plain_borders(asked, gallery.seats)
+  rounding = most_rounding(asked)
+  var expected = plain_borders(asked, gallery.seats), total = 0.0
   for border in gallery.borders {
-    expect expected.swap_remove((border.a, border.b)) is some(difference)
-      and (border.difference - difference).abs() < 1e-10
+    difference = expected.swap_remove((border.a, border.b)) else F64.nan()
+    expect (border.difference - difference).abs() <= rounding
+    total += difference
   }
 
   expect expected.is_empty()
-  expect gallery.borders.map(border => -border.difference).is_sorted()
-  expect (gallery.total_difference() - plain_total(asked, gallery.seats)).abs() < 1e-9
+  expect (gallery.total_difference() - total).abs() <= rounding * F64(gallery.borders.size)
+  expect gallery.borders
+    .map(
+      border => (-border.difference, border.a.row, border.a.column, border.b.row, border.b.column)
+    )
+    .is_sorted()
 }
 
 pub fn expect_allowance_used_up(change: Change, allowance: MoveCount) {

@@ -49,6 +49,8 @@ pub fn Sketch.request(self) -> Request {
   Request { items, grid, pins, options: Options { seed: @seed, rounds: 3 } }
 }
 
+pub fn Sketch.unpacked_and_packed(self) -> List<Request> { [@request(), @request().packed()] }
+
 // A larger request, of up to 400 cells and 40 features, in units of any size. It's drawn from a
 // seed, since generated sizes lean toward the small ones that a Sketch already covers.
 pub fn large_request(seed: Int) -> Request {
