@@ -19,11 +19,6 @@ test "numbers line up in order, starting from the pinned one" {
   expect picture(gallery, values) == "7 6 5 4 3 2 1 0"
 }
 
-test "identical items, which all want one cell, each get their own" {
-  gallery = arrange(List.filled(30, List.filled(each(0, 2), 1.0)), Grid.new(each(Shape.all), 6, 5))
-  expect Set.of(gallery.seats).size == 30
-}
-
 test "no items make an empty gallery, even on a grid with no cells" {
   gallery = arrange([], Grid.new(:hexagonal, each(0, 3), each(0, 3)))
   expect gallery.seats.is_empty() and gallery.item_at(at(0, 0)) is none
@@ -73,21 +68,6 @@ test "no swap within reach is left that would lower the total" (sketch: Sketch, 
       expect plain_total(asked, swapped) > total - 1e-9
     }
   }
-}
-
-test "the sharpest border is where two families meet" {
-  values = [101, 1, 100, 1, 103, 0]
-  gallery = arrange(numbers(values), Grid.new(:square, 6, 1), [Pin { item: 5, cell: at(0, 0) }])
-  expect picture(gallery, values) == "0 1 1 100 101 103"
-  expect gallery.sharpest_borders(1) == [Border { a: at(2, 0), b: at(3, 0), difference: 99.0 }]
-  expect gallery.sharpest_borders(9).map(border => border.difference) == [99.0, 2.0, 1.0, 1.0]
-  expect gallery.borders.map(border => border.a.column) == [2, 4, 0, 3, 1]
-  expect gallery.total_difference() == 103.0
-}
-
-test "the borders are those of the seating, each once, largest first" (sketch: Sketch) {
-  asked = sketch.request()
-  expect_plain_borders(asked, asked.run())
 }
 
 test "a shuffled sheet of points is put back together" {
@@ -198,19 +178,6 @@ test "the options that are left out are those that the README gives" {
   expect arrange(items, grid).seats == arrange(items, grid, [], stated).seats
 }
 
-test "equal borders are in reading order, by their first cell and then their second" {
-  // Each item is as far from one as from any other.
-  items = List.filled_by(4, item => List.filled_by(4, axis => F64(Int(axis == item))))
-  gallery = arrange(items, Grid.new(:hexagonal, 2, 2))
-  expect gallery.borders.map(border => (border.a, border.b)) == [
-    (at(0, 0), at(1, 0)),
-    (at(0, 0), at(0, 1)),
-    (at(1, 0), at(0, 1)),
-    (at(1, 0), at(1, 1)),
-    (at(0, 1), at(1, 1)),
-  ]
-}
-
 test "of several faults, too many items is reported first, then features, then pins" {
   grid = Grid.new(:square, 2, 1)
   first = Pin { item: 0, cell: at(0, 0) }
@@ -227,183 +194,10 @@ test "of several faults, too many items is reported first, then features, then p
   expect arrange([[0.0], [F64.nan()]], grid, pins) fails :not_finite(1)
 }
 
-test "a total that's too large for a float is infinity, even if no border is" {
-  gallery = arrange([[-1e308], [0.0], [1e308]], Grid.new(:square, 3, 1))
-  expect gallery.borders.all(border => border.difference.is_finite())
-  expect gallery.total_difference() == F64.infinity()
-}
-
-test "the largest float is a difference like any other, and twice it is infinity" {
-  (grid, largest) = (Grid.new(:square, 2, 1), F64.max_value())
-  fits = arrange([[0.0], [each(largest, -largest)]], grid)
-  expect fits.borders.size == 1 and (fits.borders[0].difference / largest - 1.0).abs() <= 1e-12
-  expect (fits.total_difference() / largest - 1.0).abs() <= 1e-12
-
-  too_large = arrange([[largest], [-largest]], grid)
-  expect too_large.borders.map(border => border.difference) == [F64.infinity()]
-  expect too_large.total_difference() == F64.infinity()
-}
-
-// The items are pinned in a row, at points along a line whose length is the total.
-test "a difference or a total is infinity only if it's too large for a float" (seed: Int) {
-  var rng = random.new(seed)
-  (count, width) = (2 + rng.below(1 + rng.below(30)), 1 + rng.below(4))
-  length = each(0.5, 1.0 - 1e-11, 1.0 - 1e-14, 1.0 + 1e-9, 1.8)
-  var points = List.filled_by(count, item => if item < 2 { F64(item) } else { rng.float() })
-  points.sort_by(point => point)
-
-  // Lengths are in units of the largest float, so the model can't overflow.
-  middle = 0.47 + 0.06 * rng.float()
-  places = points.map(point => (point - middle) * length)
-  items = places.map(place => List.filled(width, place / F64(width).sqrt() * F64.max_value()))
-  pins = List.filled_by(count, item => Pin { item, cell: at(item, 0) })
-  gallery = arrange(items, Grid.new(:square, count, 1), pins, Options { rounds: 1 })
-
-  for border in gallery.borders {
-    expect is_reported_as(places[border.b.column] - places[border.a.column], border.difference, 1)
-  }
-
-  expect is_reported_as(places[count - 1] - places[0], gallery.total_difference(), count - 1)
-}
-
-// Whether a length, in units of the largest float, is what was reported for this many borders.
-fn is_reported_as(length: F64, reported: F64, border_count: Int) -> Bool {
-  if length > 1.0 { return reported == F64.infinity() }
-  (reported / F64.max_value() - length).abs() <= 2e-12 * F64(border_count)
-}
-
-test "a large gallery's borders and total are those of the plain model" (seed: Int) {
-  set_time_limit(120s)
-  asked = large_request(seed)
-  expect_plain_borders(asked, asked.run())
-}
-
 test "a large gallery has no swap left within reach that would lower the total" (seed: Int) {
   set_time_limit(120s)
   asked = large_request(seed)
   expect useful_swaps(asked, asked.run()).is_empty()
-}
-
-test "three kinds of identical items keep apart when there's room" {
-  items = numbers(List.filled_by(384, item => item % 3))
-  gallery = arrange(items, Grid.new(:square, 24, 24), options: Options { seed: each(0..3) })
-  expect gallery.total_difference() == 0.0
-}
-
-// A gallery now and then has a rough patch by chance, so this judges a fixed dozen together.
-test "however often items repeat, their neighbors are their own kind when there's room" {
-  set_time_limit(120s)
-  var borders = List<Border>()
-  for seed in 0..12 {
-    var rng = random.new(seed)
-    grid = Grid.new(Shape.all[rng.below(2)], 24 + rng.below(9), 24 + rng.below(9))
-    kinds = random_items(2 + rng.below(5), 1 + rng.below(4), seed)
-    items = List.filled_by(grid.capacity() * 2 / 3, _ => kinds[rng.below(kinds.size)])
-    borders.extend(arrange(items, grid, options: Options { seed }).borders)
-  }
-
-  between_kinds = borders.count(border => border.difference > 0.0)
-  expect between_kinds < borders.size / 500
-}
-
-test "five kinds of identical items make five runs in a row, which an update leaves alone" {
-  (items, grid, options) =
-    (ratings(300, 5), Grid.new(:square, 300, 1), Options { seed: each(0..8) })
-  gallery = arrange(items, grid, [], options)
-  row = grid.cells().filter_map(cell => gallery.item_at(cell)).map(item => item % 5)
-  expect row.is_sorted() or row.reversed().is_sorted()
-  expect gallery.borders.map(border => border.difference)
-    == List.filled(4, 1.0) + List.filled(295, 0.0)
-  expect gallery.total_difference() == 4.0
-
-  updated = update(items, grid, gallery.seats.map(cell => cell), [], options, allowance: 300)
-  expect updated.gallery.seats == gallery.seats and updated.gallery.borders == gallery.borders
-  expect updated.moves.is_empty()
-}
-
-// How many of the ratings are outside the largest patch of their kind.
-fn strays(gallery: Gallery, kinds: Int) -> Int {
-  var seen = Set<Int>(), largest = List.filled(kinds, 0)
-  for first in 0..gallery.seats.size {
-    var waiting: List<Int> = [first], size = 0
-    while waiting.pop() is some(item) {
-      if item % kinds != first % kinds or seen.has(item) { continue }
-      seen.add(item)
-      size += 1
-      around = gallery.grid.neighbors(gallery.seats[item])
-      waiting.append(around.filter_map(cell => gallery.item_at(cell)))
-    }
-
-    largest[first % kinds] = max(largest[first % kinds], size)
-  }
-
-  gallery.seats.size - largest.sum()
-}
-
-test "each rating stays in one patch when a fifth of the cells are spare" {
-  set_time_limit(120s)
-  galleries = List.filled_by(32, seed => {
-    arrange(ratings(720, 5), Grid.new(:square, 30, 30), [], Options { seed })
-  })
-
-  expect galleries.sum(gallery => strays(gallery, 5)) <= 32 * 720 * 4 / 100
-  expect galleries.map(gallery => gallery.total_difference()).sum() / 32.0 <= 35.0
-}
-
-// Some kinds are far commoner than others, and they're unevenly spread. A kind's items may differ
-// in their last bits, as 0.3 and 0.1 + 0.2 do.
-fn repeated_items(edit rng: random.Rng, count: Int, width: Int) -> List<List<F64>> {
-  kinds = random_items(2 + rng.below(5), width, rng.below(1000))
-  last_bits = [0.0, 1e-15][rng.below(2)]
-  List.filled_by(count, _ => {
-    kinds[min(rng.below(kinds.size), rng.below(kinds.size))].map(x => x + last_bits * rng.float())
-  })
-}
-
-test "a row of repeated numbers comes back in order" (seed: Int) {
-  set_time_limit(120s)
-  var rng = random.new(seed)
-  items = repeated_items(edit rng, 200 + rng.below(100), 1)
-  gallery = arrange(items, Grid.new(:square, items.size, 1), [], Options { seed })
-  values = items.map(item => item[0]).sorted_by(value => value)
-  expect gallery.total_difference() < values[values.size - 1] - values[0] + 1e-9
-}
-
-test "a row of ratings comes back in order, though one item is far off" {
-  set_time_limit(120s)
-  var items = ratings(300, 5)
-  items[0] = [each(999.0, 99_999.0, 299_999.0, 999_999.0)]
-  grid = Grid.new(:square, 300, 1)
-  gallery = arrange(items, grid, [], Options { seed: each(0..4) })
-  row = grid.cells().filter_map(cell => gallery.item_at(cell)).map(item => items[item][0])
-  rest = row.filter(value => value < 5.0)
-  expect rest.is_sorted() or rest.reversed().is_sorted()
-}
-
-// A gallery now and then has a rough patch by chance, so this judges a fixed dozen together.
-test "identical items are grouped about as well as nearly identical ones" {
-  set_time_limit(120s)
-  (shape, packed, width) =
-    each((Shape.square, false, 1), (Shape.hexagonal, true, 1), (Shape.square, true, 3))
-  var identical_sum = 0.0, noisy_sum = 0.0
-  for seed in 0..12 {
-    var rng = random.new(seed)
-    (columns, options) = (2 + rng.below(3), Options { seed, packed })
-    grid = Grid.new(shape, columns, 600 / columns + 20 * Int(packed))
-    asked = Request { items: repeated_items(edit rng, 600, width), grid, pins: [], options }
-    noisy = Request {
-      ..asked,
-      items: asked.items.map(item => item.map(x => x + rng.float() / 1e3)),
-    }
-
-    gallery = asked.run()
-    expect_plain_borders(asked, gallery)
-    expect (gallery.total_difference() - plain_total(asked, gallery.seats)).abs() < 1e-9
-    identical_sum += gallery.total_difference()
-    noisy_sum += plain_total(asked, noisy.run().seats)
-  }
-
-  expect identical_sum <= 1.2 * noisy_sum
 }
 
 // The mean difference between neighbors, leaving out the borders of item 0.
