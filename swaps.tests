@@ -1,16 +1,22 @@
 import random
 
 import ./features { Features }
+import ./support/items { numbers }
 
-// Seats these levels in a row as they're given, and returns the row after swaps.
-fn improved(levels: [Int], reach: Size, pinned: [Int] = []) -> List<Int> {
-  features = Features.of(levels.map(level => List.filled(1, F64(level))))
-  var seating = Seating.new(levels.size, levels.size)
-  for item in 0..levels.size { seating.seat(item, item) }
+// Seats the items in a row as they're given, and returns their order after swaps.
+fn order_after_swaps(items: [List<F64>], reach: Size, pinned: [Int]) -> List<Int> {
+  features = Features.of(items)
+  var seating = Seating.new(items.size, items.size)
+  for item in 0..items.size { seating.seat(item, item) }
   pins = pinned.map(item => Pin { item, cell: Cell { column: item, row: 0 } })
-  grid = Grid.new(:square, levels.size, 1)
+  grid = Grid.new(:square, items.size, 1)
   improve(edit seating, Site.new(features, grid), pins, reach)
-  seating.occupants.filter_map(item => levels[try item])
+  seating.occupants.filter_map(item => item)
+}
+
+// The row of levels after swaps.
+fn improved(levels: [Int], reach: Size, pinned: [Int] = []) -> List<Int> {
+  order_after_swaps(numbers(levels), reach, pinned).map(item => levels[item])
 }
 
 test "two items that are out of order change places" {
@@ -44,13 +50,7 @@ test "a swap is kept as soon as it gains more than rounding could explain" {
 // Seats four items in a row, with the ends pinned, and says whether the middle two change places.
 // Each item has one level in all of its features.
 fn middle_is_swapped(levels: [F64; 4], width: Size) -> Bool {
-  features = Features.of(levels.map(level => List.filled(width, level)))
-  var seating = Seating.new(4, 4)
-  for item in 0..4 { seating.seat(item, item) }
-  pins = [0, 3].map(item => Pin { item, cell: Cell { column: item, row: 0 } })
-  grid = Grid.new(:square, 4, 1)
-  improve(edit seating, Site.new(features, grid), pins, 1)
-  seating.seats[1] != 1
+  order_after_swaps(levels.map(level => List.filled(width, level)), 1, pinned: [0, 3])[1] != 1
 }
 
 test "a swap that gains nothing isn't kept, even with a feature for each pixel of a large icon" {
