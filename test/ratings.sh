@@ -1,6 +1,7 @@
 #!/bin/sh
-# Checks that thousands of identical items are grouped, on long grids, hexagons and packed.
+# Checks that thousands of identical items are grouped, on long grids, hexagons and packed, and
+# however many cells are spare.
 set -e
 mkdir -p tmp
-stet build bench/ratings.stet -o tmp/ratings
+stet build test/programs/ratings.stet -o tmp/ratings
 tmp/ratings
