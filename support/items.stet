@@ -1,5 +1,6 @@
-// Lists of items for the tests to share.
+// Items and pins that the tests and the programs in test/programs/ share.
 
+import lookalikes { Cell, Pin }
 import random
 
 pub fn numbers(values: [Int]) -> List<List<F64>> { values.map(value => List.filled(1, F64(value))) }
@@ -12,4 +13,9 @@ pub fn ratings(count: Size, kinds: Int) -> List<List<F64>> {
 pub fn random_items(count: Int, width: Int, seed: Int) -> List<List<F64>> {
   var rng = random.new(seed)
   List.filled_by(count, _ => List.filled_by(width, _ => rng.float()))
+}
+
+// A pin for each item, in the cell where it sits.
+pub fn pins_at(seats: [Cell]) -> List<Pin> {
+  List.filled_by(seats.size, item => Pin { item, cell: seats[item] })
 }

@@ -4,6 +4,7 @@ import lookalikes { Border, Gallery, Grid, Options, Shape, arrange, update }
 import random
 
 import /support/items { numbers, random_items, ratings }
+import /support/noise { NoiseComparison }
 import ./helpers/expectations { expect_plain_borders }
 import ./helpers/plain { plain_total }
 import ./helpers/requests { Request }
@@ -109,28 +110,21 @@ test "a row of ratings comes back in order, though one item is far off" {
   expect rest.is_sorted() or rest.reversed().is_sorted()
 }
 
-// A gallery now and then has a rough patch by chance, so this judges a fixed dozen together.
+// test/twins.sh makes the same comparison on wider grids, from half full to full.
 test "identical items are grouped about as well as nearly identical ones" {
   set_time_limit(120s)
   (shape, packed, width) =
     each((Shape.square, false, 1), (Shape.hexagonal, true, 1), (Shape.square, true, 3))
-  var identical_sum = 0.0, noisy_sum = 0.0
+  var comparison = NoiseComparison.new()
   for seed in 0..12 {
     var rng = random.new(seed)
     (columns, options) = (2 + rng.below(3), Options { seed, packed })
     grid = Grid.new(shape, columns, 600 / columns + 20 * Int(packed))
     asked = Request { items: repeated_items(edit rng, 600, width), grid, pins: [], options }
-    noisy = Request {
-      ..asked,
-      items: asked.items.map(item => item.map(x => x + rng.float() / 1e3)),
-    }
-
-    gallery = asked.run()
+    gallery = comparison.add(asked.items, grid, options, edit rng)
     expect_plain_borders(asked, gallery)
     expect (gallery.total_difference() - plain_total(asked, gallery.seats)).abs() < 1e-9
-    identical_sum += gallery.total_difference()
-    noisy_sum += plain_total(asked, noisy.run().seats)
   }
 
-  expect identical_sum <= 1.2 * noisy_sum
+  expect comparison.is_about_as_smooth()
 }

@@ -2,7 +2,7 @@
 
 import lookalikes { Cell, Gallery, Grid, Move, Options, Pin, Shape, arrange, update }
 
-import /support/items { numbers, random_items }
+import /support/items { numbers, pins_at, random_items }
 import ./helpers/plain { plain_cell_for_last }
 import ./helpers/requests { Change, Level, Request, Sketch }
 import ./helpers/shorthand { at, picture, row_of }
@@ -129,7 +129,7 @@ fn Request.batch_totals(self, new: Size, is_scattered: Bool) -> (F64, F64) {
   seats = copy arrange(@items[..settled] + replaced, @grid, [], @packed().options).seats[..settled]
   updated =
     Change { asked: self, earlier: List.filled_by(@items.size, item => seats.get(item)) }.run()
-  pins = List.filled_by(settled, item => Pin { item, cell: seats[item] })
+  pins = pins_at(seats)
   (updated.gallery.total_difference(), Request { ..self, pins }.run().total_difference())
 }
 

@@ -1,11 +1,12 @@
 // Checks that identical items are grouped about as well as nearly identical ones, on grids from
-// half full to full. A gallery is rough or smooth partly by chance, so many are judged together.
+// half full to full. tests/identical.tests makes the same comparison on a few narrow grids.
 
-import lookalikes { Gallery, Grid, Options, Shape }
+import lookalikes { Grid, Options, Shape }
 import random
 
+import /support/noise { NoiseComparison }
+
 const draws = 48
-const noise = 1e-3
 
 // Ratings are 0, 1, 2 and so on, and a palette's colors have three features from 0 to 1.
 type Family = ratings | palette
@@ -14,19 +15,17 @@ fn main() -> u8 {
   var status: u8 = 0
   for family in Family.all {
     for percent in 50..=100 by 5 {
-      var identical_sum = 0.0, noisy_sum = 0.0
+      var comparison = NoiseComparison.new()
       for seed in 0..draws {
         var rng = random.new(seed)
         grid = Grid.new(Shape.all[rng.below(2)], 14 + rng.below(9), 18 + rng.below(5))
         items = draw_items(family, grid.capacity() * percent / 100, edit rng)
-        noisy = items.map(item => item.map(value => value + noise * rng.float()))
-        identical_sum += lookalikes.arrange(items, grid, [], Options { seed }).total_difference()
-        noisy_sum += total_among(items, lookalikes.arrange(noisy, grid, [], Options { seed }))
+        _ = comparison.add(items, grid, Options { seed }, edit rng)
       }
 
-      ratio = identical_sum / noisy_sum
+      ratio = comparison.ratio()
       Console.print("{family.name}, {percent}% full: {ratio.to_fixed(2)} times as rough")
-      if not ratio <= 1.2 { status = 1 }
+      if not comparison.is_about_as_smooth() { status = 1 }
     }
   }
 
@@ -40,10 +39,4 @@ fn draw_items(family: Family, count: Int, edit rng: random.Rng) -> List<List<F64
   }
 
   List.filled_by(count, _ => kinds[rng.below(kinds.size)])
-}
-
-// The total that these items would have in the gallery's seats.
-fn total_among(items: [List<F64>], gallery: Gallery) -> F64 {
-  pins = List.filled_by(items.size, item => lookalikes.Pin { item, cell: gallery.seats[item] })
-  lookalikes.arrange(items, gallery.grid, pins, Options { rounds: 1 }).total_difference()
 }
