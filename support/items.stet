@@ -15,6 +15,8 @@ pub fn random_items(count: Int, width: Int, seed: Int) -> List<List<F64>> {
   List.filled_by(count, _ => List.filled_by(width, _ => rng.float()))
 }
 
+pub fn random_colors(count: Int, seed: Int) -> List<List<F64>> { random_items(count, 3, seed) }
+
 // A pin for each item, in the cell where it sits.
 pub fn pins_at(seats: [Cell]) -> List<Pin> {
   List.filled_by(seats.size, item => Pin { item, cell: seats[item] })

@@ -2,7 +2,7 @@
 
 import lookalikes { Cell, Gallery, Grid, Move, Options, Pin, Shape, arrange, update }
 
-import /support/items { numbers, pins_at, random_items }
+import /support/items { numbers, pins_at, random_colors, random_items }
 import ./helpers/plain { plain_cell_for_last }
 import ./helpers/requests { Change, Level, Request, Sketch }
 import ./helpers/shorthand { at, picture, row_of }
@@ -82,7 +82,7 @@ test "adding few colors or many moves none, and is nearly as smooth as arranging
   (grid, kept) = (Grid.new(each(Shape.all), 16, 16), each(200, 20))
   var updated_sum = 0.0, fresh_sum = 0.0
   for seed in 0..10 {
-    colors = random_items(220, 3, seed)
+    colors = random_colors(220, seed)
     before = arrange(colors[..kept], grid).seats
     updated = update(colors, grid, List.filled_by(220, item => before.get(item)))
     expect updated.gallery.seats[..kept] == before and updated.moves.is_empty()

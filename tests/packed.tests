@@ -3,7 +3,7 @@
 import lookalikes { Cell, Grid, Move, MoveCount, Options, Pin, Shape, arrange, update }
 import random
 
-import /support/items { numbers, random_items }
+import /support/items { numbers, random_colors }
 import ./helpers/expectations {
   expect_allowance_used_up, expect_everyone_seated, expect_plain_borders,
 }
@@ -65,7 +65,7 @@ test "packed colors are about as smooth as when the spare cells are blocked by h
   by_hand = Grid.new(grid.shape, 16, 16, blocked: grid.cells()[count..])
   var packed_sum = 0.0, by_hand_sum = 0.0
   for seed in 0..10 {
-    colors = random_items(count, 3, seed)
+    colors = random_colors(count, seed)
     gallery = arrange(colors, grid, options: packed_options)
     expect Set.of(gallery.seats) == Set.of(grid.cells()[..count])
     packed_sum += gallery.total_difference()
@@ -123,7 +123,7 @@ test "colors that are added to a packed gallery are about as smooth as with cell
   by_hand = Grid.new(grid.shape, 16, 16, blocked: grid.cells()[200..])
   var packed_sum = 0.0, by_hand_sum = 0.0
   for seed in 0..4 {
-    colors = random_items(200, 3, seed)
+    colors = random_colors(200, seed)
     before = arrange(colors[..kept], grid, options: packed_options).seats
     earlier = List.filled_by(200, item => before.get(item))
     updated = update(colors, grid, earlier, options: packed_options)

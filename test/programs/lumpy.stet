@@ -4,6 +4,8 @@
 import lookalikes { Grid }
 import random
 
+import /support/timing { Side, parse_side, timed }
+
 table Lumps   | width: Size {
   blank_icons | 8
   half_white  | 3
@@ -11,7 +13,7 @@ table Lumps   | width: Size {
   skewed      | 3
 }
 
-data Trial { side: u16, lumps: Lumps, draw: Int, usual_total: F64 }
+data Trial { side: Side, lumps: Lumps, draw: Int, usual_total: F64 }
 
 // Other programs can slow either run, so a list is only too slow if it's so each time.
 const tries = 3
@@ -27,8 +29,9 @@ fn main() -> u8 {
   lumpy = make_items(trial.lumps, grid.capacity(), edit rng)
   even = lumpy.map(item => item.map(_ => rng.float()))
   for _ in 0..tries {
-    (_, usual) = timed_total(even, grid)
-    (total, took) = timed_total(lumpy, grid)
+    (_, usual) = timed(() => lookalikes.arrange(even, grid))
+    (gallery, took) = timed(() => lookalikes.arrange(lumpy, grid))
+    total = gallery.total_difference()
     Console.print("{trial.lumps.name}: total {total.to_fixed(1)} in {took}, and even in {usual}")
     if took <= usual * 3 {
       return if total <= 1.05 * trial.usual_total { 0 } else { 1 }
@@ -41,7 +44,7 @@ fn main() -> u8 {
 fn parse(args: [Text]) -> Trial? {
   [side, lumps, draw, ..] = args else return none
   Trial {
-    side: try u16.of(try side.to_int()),
+    side: try parse_side(side),
     lumps: try Lumps.from_name(lumps),
     draw: try draw.to_int(),
     usual_total: if args.get(3) is some(total) { try total.to_float() } else { F64.infinity() },
@@ -58,10 +61,4 @@ fn make_items(lumps: Lumps, count: Int, edit rng: random.Rng) -> List<List<F64>>
       :skewed => (3.0 * rng.normal()).exp()
     })
   })
-}
-
-fn timed_total(items: [List<F64>], grid: Grid) -> (F64, Duration) {
-  start = Clock.monotonic()
-  total = lookalikes.arrange(items, grid).total_difference()
-  (total, Clock.monotonic() - start)
 }

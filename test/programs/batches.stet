@@ -1,8 +1,10 @@
 // Adds large batches of newcomers to a sheet of points and to random colors, and checks that the
 // galleries are smooth and that nothing moves.
 
-import lookalikes { Grid, Options, Pin }
+import lookalikes { Grid, Options }
 import random
+
+import /support/items { pins_at, random_colors }
 
 fn main() -> u8 {
   var passed = true
@@ -37,15 +39,13 @@ fn adds_colors(settled: Size) -> Bool {
   (grid, options) = (Grid.new(:square, 50, 50), Options { packed: true })
   var updated_sum = 0.0, pinned_sum = 0.0
   for draw in 0..10 {
-    var rng = random.new(draw)
-    colors = List.filled_by(2500, _ => List.filled_by(3, _ => rng.float()))
+    colors = random_colors(2500, draw)
     seats = lookalikes.arrange(colors[..settled], grid, [], options).seats
     earlier = List.filled_by(colors.size, item => seats.get(item))
     updated = lookalikes.update(colors, grid, earlier, [], options)
     if not updated.moves.is_empty() { return false }
     updated_sum += updated.gallery.total_difference()
-    pins = List.filled_by(settled, item => Pin { item, cell: seats[item] })
-    pinned_sum += lookalikes.arrange(colors, grid, pins).total_difference()
+    pinned_sum += lookalikes.arrange(colors, grid, pins_at(seats)).total_difference()
   }
 
   Console.print("colors with {settled} settled: {(updated_sum / pinned_sum).to_fixed(2)} of pinned")
