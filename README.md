@@ -127,7 +127,7 @@ Time grows with items × cells × features. These are from bench/main.stet, on o
 
 A list with many copies of one item takes about as long as an even one. Features with a long tail, such as loudness, take about twice as long, by slow/lumpy.sh.
 
-An update is quick unless it trains a map, and then it can take about as long as arranging. If its newcomers fill the free cells, or it's packed, it trains one for a batch of two or more that's over one for each hundred settled items. Otherwise it does so only if they outnumber the settled items. Adding one color to 9,999 takes about 0.05 s, by bench/update.stet. Packing 7,500 colors on 100 by 100 takes about 4 s, and closing the gaps when a third are removed takes under 1 s, by bench/packed.stet.
+An update is quick unless it trains a map, and then it can take about as long as arranging. If its newcomers fill the free cells, or it's packed, it trains one for a batch of two or more that's over one for each hundred settled items. Otherwise it does so only if they outnumber the settled items. Adding one color to 9,999 takes about 0.05 s. Packing 7,500 colors on 100 by 100 takes about 4 s, and closing the gaps when a third are removed takes under 1 s.
 
 ## What's proved
 

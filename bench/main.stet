@@ -1,42 +1,44 @@
-// Times `arrange` on a full hexagonal grid, and checks that every item got a cell of its own.
+// Times one large job, on a grid with SIDE columns and as many rows. It only measures, and the
+// checks are in test/programs/.
 
-import lookalikes { Grid }
-import random
+import /support/timing { Side, parse_side }
+import /support/workloads { Revision, Spread, add_one_color, fill_grid, remove_a_third }
 
-// How the items are spread. All but `even` make many items bid for the same few cells.
-type Spread = even | clumps | twins | outlier
+type Job = fill(Side, u16, Spread) | add(Side) | remove(Side)
 
 fn main() -> u8 {
-  (side, width, spread) = parse(Env.args().map(arg => "{arg}")) else {
-    Log.line("usage: bench SIDE FEATURES even|clumps|twins|outlier")
+  job = parse(Env.args().map(arg => "{arg}")) else {
+    Log.line("usage: bench fill SIDE FEATURES even|clumps|twins|outlier")
+    Log.line("       bench add SIDE")
+    Log.line("       bench remove SIDE")
     return 2
   }
 
-  items = make_items(Int(side) * Int(side), width, spread)
-  start = Clock.monotonic()
-  gallery = lookalikes.arrange(items, Grid.new(:hexagonal, side, side))
-  took = Clock.monotonic() - start
-  Console.print(
-    "{items.size} items, {width} features, {spread.name}: total {gallery.total_difference().to_fixed(1)} in {took}"
-  )
-  if Set.of(gallery.seats).size == items.size { 0 } else { 1 }
+  match job {
+    :fill(side, width, spread) => {
+      (gallery, took) = fill_grid(side, width, spread)
+      total = gallery.total_difference().to_fixed(1)
+      Console.print("arranging {gallery.seats.size} items: a total of {total} in {took}")
+    }
+    :add(side) => print_times(add_one_color(side, allowance: 10))
+    :remove(side) => print_times(remove_a_third(side))
+  }
+
+  0
 }
 
-fn parse(args: [Text]) -> (u16, u16, Spread)? {
-  [side, width, spread] = args else return none
-  (try u16.of(try side.to_int()), try u16.of(try width.to_int()), try Spread.from_name(spread))
+fn parse(args: [Text]) -> Job? {
+  match args {
+    ["fill", side, width, spread] =>
+      Job.fill(try parse_side(side), try u16.of(try width.to_int()), try Spread.from_name(spread))
+    ["add", side] => Job.add(try parse_side(side))
+    ["remove", side] => Job.remove(try parse_side(side))
+    else => none
+  }
 }
 
-fn make_items(count: Int, width: Size, spread: Spread) -> List<List<F64>> {
-  var rng = random.new(1)
-  families = List.filled_by(5, _ => List.filled_by(width, _ => rng.float()))
-  List.filled_by(count, item => {
-    family = families[min(rng.below(5), rng.below(5))]
-    family.map(middle => match spread {
-      :even => rng.float()
-      :clumps => middle + 0.02 * rng.normal()
-      :twins => middle
-      :outlier => if item == 0 { 1000.0 } else { rng.float() }
-    })
-  })
+fn print_times(revision: Revision) {
+  Console.print("arranging {revision.colors.size} colors: {revision.arranging}")
+  (count, moves) = (revision.after.gallery.seats.size, revision.after.moves.size)
+  Console.print("updating to {count}: {moves} moves in {revision.updating}")
 }

@@ -1,4 +1,4 @@
-// Items and pins that the tests and the programs in test/programs/ share.
+// Items and pins that the tests, the programs in test/programs/ and the benchmark share.
 
 import lookalikes { Cell, Pin }
 import random

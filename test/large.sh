@@ -1,10 +1,6 @@
 #!/bin/sh
-# Seats a few thousand items in each way that the benchmark can spread them, and long vectors too.
+# Arranges, packs and updates galleries of up to 10,000 items, and some with long vectors.
 set -e
 mkdir -p tmp
-stet build bench/main.stet -o tmp/bench
-for spread in even clumps twins outlier; do
-  tmp/bench 48 3 $spread
-done
-
-tmp/bench 32 256 clumps
+stet build test/programs/large.stet -o tmp/large
+tmp/large
