@@ -1,5 +1,5 @@
 // Times one large job, on a grid with SIDE columns and as many rows. It only measures, and the
-// checks are in test/programs/.
+// checks are in checks/.
 
 import /support/timing { Side, parse_side }
 import /support/workloads { Revision, Spread, add_one_color, fill_grid, remove_a_third }

@@ -4,7 +4,7 @@
 # bids in every sale. Run it from the project's top. It takes a few minutes.
 set -e
 mkdir -p tmp
-stet build test/programs/lumpy.stet -o tmp/lumpy
+stet build checks/lumpy.stet -o tmp/lumpy
 tmp/lumpy 100 blank_icons 1 7320.2
 tmp/lumpy 100 half_white 1 960.0
 tmp/lumpy 100 half_white 3 908

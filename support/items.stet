@@ -1,4 +1,4 @@
-// Items and pins that the tests, the programs in test/programs/ and the benchmark share.
+// Items and pins that the tests, the programs in checks/ and the benchmark share.
 
 import lookalikes { Cell, Pin }
 import random

@@ -1,4 +1,4 @@
-// Large jobs, which bench/main.stet times and test/programs/large.stet checks.
+// Large jobs, which bench/main.stet times and checks/large.stet checks.
 
 import lookalikes { Cell, Gallery, Grid, Options, Update }
 import random

@@ -3,7 +3,7 @@
 # the same with 10,000.
 set -e
 mkdir -p tmp
-stet build test/programs/lumpy.stet -o tmp/lumpy
+stet build checks/lumpy.stet -o tmp/lumpy
 for lumps in blank_icons half_white sounds skewed; do
   tmp/lumpy 60 $lumps 1
 done

@@ -3,5 +3,5 @@
 # however many cells are spare.
 set -e
 mkdir -p tmp
-stet build test/programs/ratings.stet -o tmp/ratings
+stet build checks/ratings.stet -o tmp/ratings
 tmp/ratings

@@ -2,5 +2,5 @@
 # Compares identical items with nearly identical ones, on grids from half full to full.
 set -e
 mkdir -p tmp
-stet build test/programs/twins.stet -o tmp/twins
+stet build checks/twins.stet -o tmp/twins
 tmp/twins
