@@ -4,7 +4,7 @@ pub module
 
 part proofs/lookalikes
 
-import ./allowance { Allowance }
+import ./move_limit { MoveLimit }
 import ./auction { seat_items }
 import ./borders { has_every_border, is_ranked, ranked_borders }
 import ./earlier as earlier_cells {
@@ -212,7 +212,7 @@ pub fn update(
   check_earlier(earlier, items.size)
   homes = homes_of(earlier, grid, pins)
   settled_count = homes.count(home => home is not none)
-  limit = Allowance { homes, most: allowance }
+  limit = MoveLimit { homes, allowance }
   gallery = if settled_count == 0 {
     arrange(items, grid, pins, options)
   } else {

@@ -2,7 +2,7 @@
 
 part proofs/packing
 
-import ./allowance { Allowance }
+import ./move_limit { MoveLimit }
 import ./auction { is_free }
 import ./grid { Grid }
 import ./request { Pin, pins_can_hold }
@@ -40,23 +40,23 @@ internal fn with_gaps_closed(
   take seating: Seating,
   grid: Grid,
   pins: [Pin],
-  allowance: Allowance,
+  limit: MoveLimit,
 ) -> Seating {
   proved require seating.is_complete(seating.seats.size, grid, pins)
-  proved require allowance.used_by(seating) == 0 and allowance.most >= 0
-  proved require only_settled_follow_gaps(seating, grid, pins, allowance)
+  proved require limit.used_by(seating) == 0 and limit.allowance >= 0
+  proved require only_settled_follow_gaps(seating, grid, pins, limit)
   claim result.is_complete((old seating).seats.size, grid, pins)
-  claim allowance.used_by(result) <= allowance.most
-  claim is_packed_within(result, grid, pins, allowance)
-  claim left_homes_empty(result, allowance)
+  claim limit.used_by(result) <= limit.allowance
+  claim is_packed_within(result, grid, pins, limit)
+  claim left_homes_empty(result, limit)
   claim never panics
 
   movable = seating.movable_cells(grid, pins)
   var gap = 0, last = movable.size - 1, moved = 0
-  while gap < last and moved < allowance.most {
+  while gap < last and moved < limit.allowance {
     invariant seating.is_complete((old seating).seats.size, grid, pins)
     invariant 0 <= gap <= last + 1 <= movable.size
-    invariant moved == allowance.used_by(seating) and 0 <= moved <= allowance.most
+    invariant moved == limit.used_by(seating) and 0 <= moved <= limit.allowance
     invariant every cell in 0..gap { not is_free(seating, grid, cell) }
     invariant every cell in gap..last + 1 {
       seating.occupants[cell] == (old seating).occupants[cell]
@@ -67,8 +67,8 @@ internal fn with_gaps_closed(
     }
 
     invariant every item, seat in seating.seats {
-      if allowance.is_away(item, seat) {
-        allowance.homes[item] is some(home)
+      if limit.is_away(item, seat) {
+        limit.homes[item] is some(home)
           and last < home < movable.size
           and seating.occupants[home] is none
       }
@@ -84,7 +84,7 @@ internal fn with_gaps_closed(
       spec was = seating
       prove follows_a_gap(old seating, grid, last)
       seating.swap(gap, last)
-      proof one_more_away(allowance, was, seating, last, gap)
+      proof one_more_away(limit, was, seating, last, gap)
       (gap, last, moved) = (gap + 1, last - 1, moved + 1)
     }
   }
@@ -116,11 +116,11 @@ internal spec fn only_settled_follow_gaps(
   seating: Seating,
   grid: Grid,
   pins: [Pin],
-  allowance: Allowance,
+  limit: MoveLimit,
 ) -> Bool {
   every cell in 0..grid.open.size {
     if follows_a_gap(seating, grid, cell) and seating.occupants[cell] is some(item) {
-      has_pin(grid, pins, cell) or allowance.homes.get(item) is some(home) and home == cell
+      has_pin(grid, pins, cell) or limit.homes.get(item) is some(home) and home == cell
     }
   }
 }
@@ -130,8 +130,8 @@ internal spec fn is_packed_within(
   seating: Seating,
   grid: Grid,
   pins: [Pin],
-  allowance: Allowance,
+  limit: MoveLimit,
 ) -> Bool {
-  only_settled_follow_gaps(seating, grid, pins, allowance)
-    and (is_packed(seating, grid, pins) or allowance.used_by(seating) == allowance.most)
+  only_settled_follow_gaps(seating, grid, pins, limit)
+    and (is_packed(seating, grid, pins) or limit.used_by(seating) == limit.allowance)
 }

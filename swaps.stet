@@ -3,7 +3,7 @@
 
 part proofs/swaps
 
-import ./allowance { Allowance, cost_is_right }
+import ./move_limit { MoveLimit, cost_is_right }
 import ./features { unmeasurable }
 import ./grid { Cell, Grid, max_neighbors }
 import ./request { Pin }
@@ -16,10 +16,10 @@ internal fn improve(
   site: Site,
   pins: [Pin],
   reach: Size,
-  allowance: Allowance = Allowance {},
+  limit: MoveLimit = MoveLimit {},
 ) {
   proved require seating.is_complete(site.features.count, site.grid, pins)
-  proved require allowance.used_by(seating) <= allowance.most
+  proved require limit.used_by(seating) <= limit.allowance
   claim seating.is_complete(site.features.count, site.grid, pins)
   claim never panics except [unmeasurable]
   claim terminates
@@ -34,7 +34,7 @@ internal fn improve(
   }
 
   // No more items end up away from home than are allowed.
-  claim allowance.used_by(seating) <= allowance.most
+  claim limit.used_by(seating) <= limit.allowance
 
   grid = site.grid
 
@@ -44,14 +44,14 @@ internal fn improve(
 
   // What a swap would gain only changes when one of its cells or their neighbors does, so a cell
   // that has tried all its partners is done until then.
-  var done = List.filled(movable.size, false), away = allowance.count_away(seating)
+  var done = List.filled(movable.size, false), away = limit.count_away(seating)
   while done.has(false) {
     invariant seating.is_complete(site.features.count, grid, pins)
     invariant seating.fills_same_cells(old seating)
     invariant site.is_same_or_smoother(old seating, seating)
-    invariant away == allowance.used_by(seating)
+    invariant away == limit.used_by(seating)
       and 0 <= away <= seating.seats.size
-      and away <= allowance.most
+      and away <= limit.allowance
 
     // Each pass either lowers the total, or leaves every cell done.
     decreases site.total(seating) + Int(done.has(false))
@@ -66,15 +66,15 @@ internal fn improve(
         invariant seating.is_complete(site.features.count, grid, pins)
         invariant seating.fills_same_cells(old seating)
         invariant site.is_same_or_smoother(old seating, seating)
-        invariant away == allowance.used_by(seating)
+        invariant away == limit.used_by(seating)
           and 0 <= away <= seating.seats.size
-          and away <= allowance.most
+          and away <= limit.allowance
 
         if a == b or not movable[b] { continue }
-        cost = allowance.cost_of_swap(seating, a, b)
+        cost = limit.cost_of_swap(seating, a, b)
         spec was = seating
-        if away + cost <= allowance.most and swap_if_better(edit seating, site, a, b) {
-          proof cost_is_right(allowance, was, seating, a, b)
+        if away + cost <= limit.allowance and swap_if_better(edit seating, site, a, b) {
+          proof cost_is_right(limit, was, seating, a, b)
           away += cost
           for changed in [a, b] {
             done[changed] = false

@@ -8,7 +8,7 @@ proof fn held_are_home(
   pins: [Pin],
   earlier: [Cell?],
   held: [Pin],
-  limit: Allowance,
+  limit: MoveLimit,
 ) {
   require earlier_cells.are_homes(limit.homes, earlier, grid, pins)
   require earlier_cells.holds_the_settled(held, earlier, grid, pins)
@@ -22,7 +22,7 @@ proof fn held_are_home(
 }
 
 // A gap that a caller can see is one in the seating, and an item that's at home is a settled one.
-proof fn who_follows_gaps(gallery: Gallery, pins: [Pin], earlier: [Cell?], limit: Allowance) {
+proof fn who_follows_gaps(gallery: Gallery, pins: [Pin], earlier: [Cell?], limit: MoveLimit) {
   spec grid = gallery.grid
 
   require gallery.seats_everyone(earlier.size, grid, pins)
@@ -33,7 +33,7 @@ proof fn who_follows_gaps(gallery: Gallery, pins: [Pin], earlier: [Cell?], limit
     if gallery.has_gap_before(later) and every pin in pins { pin.item != later } {
       is_settled(later, earlier, grid, pins)
         and earlier[later] == gallery.seats[later]
-        and limit.used_by(gallery.seating) == limit.most
+        and limit.used_by(gallery.seating) == limit.allowance
     }
   }
 }

@@ -53,33 +53,31 @@ spec fn seat_of(seating: Seating, item: Int) -> Int {
 }
 
 // Moving an item from its home to an empty cell uses one of the allowance.
-proof fn one_more_away(allowance: Allowance, was: Seating, now: Seating, from: Int, to: Int) {
+proof fn one_more_away(limit: MoveLimit, was: Seating, now: Seating, from: Int, to: Int) {
   require from != to, 0 <= from < was.occupants.size
-  require was.occupants[from] is some(item)
-    and allowance.homes.get(item) is some(home)
-    and home == from
+  require was.occupants[from] is some(item) and limit.homes.get(item) is some(home) and home == from
   require now.seats.size == was.seats.size
   require every item, seat in was.seats {
     now.seats[item] == if seat == from { to } else { seat }
   }
 
-  claim allowance.used_by(now) == allowance.used_by(was) + 1
+  claim limit.used_by(now) == limit.used_by(was) + 1
 
   if was.occupants[from] is some(mover) {
     count_differs_at(
       range_list(0, was.seats.size),
       mover,
-      item => allowance.is_away(item, was.seats[item]),
-      item => allowance.is_away(item, now.seats[item]),
+      item => limit.is_away(item, was.seats[item]),
+      item => limit.is_away(item, now.seats[item]),
     )
   }
 }
 
 // Whether each item that's away has left its home empty.
-internal spec fn left_homes_empty(seating: Seating, allowance: Allowance) -> Bool {
+internal spec fn left_homes_empty(seating: Seating, limit: MoveLimit) -> Bool {
   every item, seat in seating.seats {
-    if allowance.is_away(item, seat) {
-      allowance.homes[item] is some(home)
+    if limit.is_away(item, seat) {
+      limit.homes[item] is some(home)
         and 0 <= home < seating.occupants.size
         and seating.occupants[home] is none
     }
@@ -93,33 +91,33 @@ internal proof fn swaps_keep_packed(
   now: Seating,
   grid: Grid,
   pins: [Pin],
-  allowance: Allowance,
+  limit: MoveLimit,
 ) {
   require was.is_complete(was.seats.size, grid, pins), now.is_complete(was.seats.size, grid, pins)
-  require is_packed_within(was, grid, pins, allowance), left_homes_empty(was, allowance)
-  require now.fills_same_cells(was), allowance.used_by(now) <= allowance.most
-  claim is_packed_within(now, grid, pins, allowance)
+  require is_packed_within(was, grid, pins, limit), left_homes_empty(was, limit)
+  require now.fills_same_cells(was), limit.used_by(now) <= limit.allowance
+  claim is_packed_within(now, grid, pins, limit)
 
-  count_grows(allowance, was, now, was.seats.size)
+  count_grows(limit, was, now, was.seats.size)
 }
 
 // If no item comes home, no fewer are away. And if there are just as many, they're the same ones.
-proof fn count_grows(allowance: Allowance, was: Seating, now: Seating, count: Int) {
+proof fn count_grows(limit: MoveLimit, was: Seating, now: Seating, count: Int) {
   require 0 <= count <= was.seats.size, now.seats.size == was.seats.size
   require every item in 0..count {
-    if allowance.is_away(item, was.seats[item]) { allowance.is_away(item, now.seats[item]) }
+    if limit.is_away(item, was.seats[item]) { limit.is_away(item, now.seats[item]) }
   }
 
-  spec before = range_list(0, count).count(item => allowance.is_away(item, was.seats[item]))
-  spec after = range_list(0, count).count(item => allowance.is_away(item, now.seats[item]))
+  spec before = range_list(0, count).count(item => limit.is_away(item, was.seats[item]))
+  spec after = range_list(0, count).count(item => limit.is_away(item, now.seats[item]))
   claim before <= after
   claim if before == after {
     every item in 0..count {
-      allowance.is_away(item, was.seats[item]) == allowance.is_away(item, now.seats[item])
+      limit.is_away(item, was.seats[item]) == limit.is_away(item, now.seats[item])
     }
   }
 
   decreases count
 
-  if count > 0 { count_grows(allowance, was, now, count - 1) }
+  if count > 0 { count_grows(limit, was, now, count - 1) }
 }
