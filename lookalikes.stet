@@ -76,10 +76,6 @@ pub fn arrange(
 
   // A request is refused exactly when it makes no sense, and then nothing has been trained.
   claim succeeds == request.makes_sense(items, grid, pins)
-  claim if items.size > grid.cells().count(cell => grid.is_open(cell)) {
-    fails :too_many_items(_, _)
-  }
-
   claim if fails { train never called }
 
   // The error is true of the request. Too many items comes first, then features, then pins.

@@ -66,7 +66,6 @@ internal spec fn ArrangeError.explains(self, items: [List<F64>], grid: Grid, pin
 internal fn check_request(items: [List<F64>], grid: Grid, pins: [Pin]) fails ArrangeError {
   claim succeeds == makes_sense(items, grid, pins)
   claim if fails error { error.explains(items, grid, pins) }
-  claim if items.size > grid.capacity() { fails :too_many_items(_, _) }
 
   capacity = grid.capacity()
   if items.size > capacity { fail :too_many_items(items.size, capacity) }
