@@ -66,6 +66,18 @@ internal spec fn is_settled(item: Int, earlier: [Cell?], grid: Grid, pins: [Pin]
     and every pin in pins { pin.item != item and pin.cell != cell }
 }
 
+// How many settled items aren't in their earlier cells.
+internal spec fn count_settled_moves(
+  seats: [Cell],
+  earlier: [Cell?],
+  grid: Grid,
+  pins: [Pin],
+) -> Int {
+  range_list(0, earlier.size).count(item => {
+    is_settled(item, earlier, grid, pins) and earlier[item] != seats.get(item)
+  })
+}
+
 // Each item's home, which is the index of its earlier cell if it's settled, and otherwise none.
 internal fn homes_of(earlier: [Cell?], grid: Grid, pins: [Pin]) -> List<Int?> {
   claim are_homes(result, earlier, grid, pins)

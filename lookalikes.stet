@@ -8,7 +8,7 @@ import ./move_limit { MoveLimit }
 import ./auction { seat_items }
 import ./borders { has_every_border, is_ranked, ranked_borders }
 import ./earlier as earlier_cells {
-  check_earlier, homes_of, is_settled, list_moves, with_settled_pinned,
+  check_earlier, count_settled_moves, homes_of, is_settled, list_moves, with_settled_pinned,
 }
 import ./features { Features, unmeasurable }
 import ./grid as grids
@@ -177,9 +177,7 @@ pub fn update(
 
   // No more settled items leave their earlier cells than were allowed to.
   claim if succeeds {
-    range_list(0, items.size).count(item => {
-      is_settled(item, earlier, grid, pins) and earlier[item] != result.gallery.seats[item]
-    }) <= allowance
+    count_settled_moves(result.gallery.seats, earlier, grid, pins) <= allowance
   }
 
   // In a packed gallery, no gap is left that a later item could have filled. That item is pinned,
@@ -189,9 +187,7 @@ pub fn update(
       if result.gallery.has_gap_before(later) and every pin in pins { pin.item != later } {
         is_settled(later, earlier, grid, pins)
           and earlier[later] == result.gallery.seats[later]
-          and range_list(0, items.size).count(item => {
-            is_settled(item, earlier, grid, pins) and earlier[item] != result.gallery.seats[item]
-          }) == allowance
+          and count_settled_moves(result.gallery.seats, earlier, grid, pins) == allowance
       }
     }
   }
@@ -206,49 +202,77 @@ pub fn update(
 
   check_request(items, grid, pins)
   check_earlier(earlier, items.size)
-  homes = homes_of(earlier, grid, pins)
-  settled_count = homes.count(home => home is not none)
-  limit = MoveLimit { homes, allowance }
-  gallery = if settled_count == 0 {
+  limit = MoveLimit { homes: homes_of(earlier, grid, pins), allowance }
+  gallery = if limit.settled_count() == 0 {
     arrange(items, grid, pins, options)
   } else {
     features = Features.of(items)
     site = Site.new(features, grid)
-    held = with_settled_pinned(pins, earlier, homes, grid)
-    room = if options.packed { without_spare_cells(grid, items.size, held) } else { grid }
-    var seating = seat_newcomers(site, room, held, settled_count, options.rounds, options.seed)
-    proof if options.packed { full_room_is_packed(seating, room, grid, held) }
-
-    // The newcomers swap among themselves first, so every allowance starts from the same seating.
-    improve(edit seating, site, held, options.swap_reach)
-    prove if options.packed { packing.is_packed(seating, grid, held) }
-    proof held_are_home(seating, grid, pins, earlier, held, limit)
-
-    // The newcomers took the earliest free cells, so any item that moves up is a settled one.
-    if options.packed { seating = with_gaps_closed(seating, grid, pins, limit) }
-    spec closed = seating
-    improve(edit seating, site, pins, options.swap_reach, limit)
-    proof if options.packed { swaps_keep_packed(closed, seating, grid, pins, limit) }
+    var seating = seat_around_settled(site, earlier, pins, options, limit)
+    spend_allowance(edit seating, site, pins, options, limit)
     Gallery.of(seating, site)
   }
 
-  // No more are away from home than were allowed, and those are the settled items that moved.
-  prove limit.used_by(gallery.seating) <= allowance by {
-    count_range(range_list(0, items.size), item => limit.is_away(item, gallery.seating.seats[item]))
-    prove if settled_count == 0 {
-      every home in homes { home is none }
-    }
+  proof limit_in_callers_terms(gallery, earlier, grid, pins, limit)
+  Update { gallery, moves: list_moves(earlier, limit.homes, gallery.seats) }
+}
+
+// Seats the newcomers while the settled items stay at home, and lets them swap among themselves. So
+// every allowance starts from this same seating.
+fn seat_around_settled(
+  site: Site,
+  earlier: [Cell?],
+  pins: [Pin],
+  options: Options,
+  limit: MoveLimit,
+) -> Seating {
+  spec count = site.features.count
+
+  proved require count <= site.grid.capacity() and request.pins_can_hold(count, site.grid, pins)
+  proved require earlier_cells.could_have_been(earlier, count)
+  proved require earlier_cells.are_homes(limit.homes, earlier, site.grid, pins)
+  claim result.is_complete(count, site.grid, pins) and limit.used_by(result) == 0
+  claim if options.packed {
+    packing.only_settled_follow_gaps(result, site.grid, pins, limit)
   }
 
-  proof count_same(
-    range_list(0, items.size),
-    item => is_settled(item, earlier, grid, pins) and earlier[item] != gallery.seats[item],
-    item => limit.is_away(item, gallery.seating.seats[item]),
-  )
-  prove gallery.seats_everyone(items.size, grid, pins)
-  proof if options.packed and settled_count > 0 { who_follows_gaps(gallery, pins, earlier, limit) }
-  moves = list_moves(earlier, homes, gallery.seats)
-  Update { gallery, moves }
+  claim never panics except [unmeasurable]
+
+  grid = site.grid
+  held = with_settled_pinned(pins, earlier, limit.homes, grid)
+  room = if options.packed { without_spare_cells(grid, site.features.count, held) } else { grid }
+  var seating =
+    seat_newcomers(site, room, held, limit.settled_count(), options.rounds, options.seed)
+  proof if options.packed { full_room_is_packed(seating, room, grid, held) }
+  improve(edit seating, site, held, options.swap_reach)
+  prove if options.packed { packing.is_packed(seating, grid, held) }
+  proof held_are_home(seating, grid, pins, earlier, held, limit)
+  seating
+}
+
+// In a packed update, the last settled items first move up into any gaps. Swaps get what's left.
+fn spend_allowance(
+  edit seating: Seating,
+  site: Site,
+  pins: [Pin],
+  options: Options,
+  limit: MoveLimit,
+) {
+  proved require seating.is_complete(site.features.count, site.grid, pins)
+  proved require limit.used_by(seating) == 0 and limit.allowance >= 0
+  proved require if options.packed {
+    packing.only_settled_follow_gaps(seating, site.grid, pins, limit)
+  }
+
+  claim seating.is_complete(site.features.count, site.grid, pins)
+  claim limit.used_by(seating) <= limit.allowance
+  claim if options.packed { packing.is_packed_within(seating, site.grid, pins, limit) }
+  claim never panics except [unmeasurable]
+
+  if options.packed { seating = with_gaps_closed(seating, site.grid, pins, limit) }
+  spec closed = seating
+  improve(edit seating, site, pins, options.swap_reach, limit)
+  proof if options.packed { swaps_keep_packed(closed, seating, site.grid, pins, limit) }
 }
 
 fn Gallery.of(take seating: Seating, site: Site) -> Gallery {

@@ -8,6 +8,8 @@ import ./seating { Seating }
 // be away. No other item ever counts, so with no homes, every swap fits.
 internal data MoveLimit { homes: List<Int?> = [], allowance: Int = 0 }
 
+internal fn MoveLimit.settled_count(self) -> Int { @homes.count(home => home is not none) }
+
 // How many items are away from home.
 internal spec fn MoveLimit.used_by(self, seating: Seating) -> Int {
   range_list(0, seating.seats.size).count(item => @is_away(item, seating.seats[item]))

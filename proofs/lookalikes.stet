@@ -1,4 +1,4 @@
-// Why what's proved of a packed seating is true of the caller's items, pins and cells.
+// Why what's proved of an updated seating is true of the caller's items, pins and cells.
 part of lookalikes
 
 // The pins that hold the settled items leave none away from home, and are the only extra ones.
@@ -19,6 +19,47 @@ proof fn held_are_home(
   }
 
   prove every item in 0..earlier.size { not limit.is_away(item, seating.seats[item]) }
+}
+
+// The items that are away from home are the settled ones that the caller sees move, and only
+// settled ones follow a gap.
+proof fn limit_in_callers_terms(
+  gallery: Gallery,
+  earlier: [Cell?],
+  grid: Grid,
+  pins: [Pin],
+  limit: MoveLimit,
+) {
+  require gallery.seats_everyone(earlier.size, grid, pins)
+  require earlier_cells.are_homes(limit.homes, earlier, grid, pins)
+  require gallery.seating.seats.size == earlier.size
+
+  claim count_settled_moves(gallery.seats, earlier, grid, pins) == limit.used_by(gallery.seating)
+  claim if limit.settled_count() == 0 { limit.used_by(gallery.seating) == 0 }
+  claim if packing.is_packed_within(gallery.seating, grid, pins, limit) {
+    every later in 0..earlier.size {
+      if gallery.has_gap_before(later) and every pin in pins { pin.item != later } {
+        is_settled(later, earlier, grid, pins)
+          and earlier[later] == gallery.seats[later]
+          and limit.used_by(gallery.seating) == limit.allowance
+      }
+    }
+  }
+
+  items = range_list(0, earlier.size)
+  count_same(
+    items,
+    item => is_settled(item, earlier, grid, pins) and earlier[item] != gallery.seats.get(item),
+    item => limit.is_away(item, gallery.seating.seats[item]),
+  )
+  count_range(items, item => limit.is_away(item, gallery.seating.seats[item]))
+  prove if limit.settled_count() == 0 {
+    every home in limit.homes { home is none }
+  }
+
+  if packing.is_packed_within(gallery.seating, grid, pins, limit) {
+    who_follows_gaps(gallery, pins, earlier, limit)
+  }
 }
 
 // A gap that a caller can see is one in the seating, and an item that's at home is a settled one.
