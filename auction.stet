@@ -4,13 +4,11 @@
 // leaves the last items whatever holes remain, anywhere on the grid. So they then bid for those
 // cells, as in Bertsekas's auction algorithm, and a crowd spreads by nudging its neighbors along.
 
-part proofs/auction
-
 import ./features { Features }
 import ./grid { Grid }
 import ./models { Models, spacings_of }
 import ./request { Pin, pins_can_hold }
-import ./seating { Seating }
+import ./seating { Seating, seat_pins, there_is_room }
 
 // Each bid raises a price by the increment. A large one soon prices a crowd out of the cells that
 // it wants, but can't tell close cells apart. So the cells are sold again and again, each time from
@@ -53,12 +51,12 @@ fn serve_in_turn(features: Features, grid: Grid, pins: [Pin], models: Models) ->
 
   var seating = seat_pins(features.count, grid, pins)
   var handicaps = List.filled_by(grid.open.size, cell => {
-    if is_free(seating, grid, cell) { 0.0 } else { F64.infinity() }
+    if seating.is_free(grid, cell) { 0.0 } else { F64.infinity() }
   })
 
   for item in 0..features.count {
     invariant every cell, handicap in handicaps {
-      (handicap < F64.infinity()) == is_free(seating, grid, cell)
+      (handicap < F64.infinity()) == seating.is_free(grid, cell)
     }
 
     if seating.seats[item] is none {
@@ -179,25 +177,7 @@ fn LastBidder.best_lot(edit self, vector: [F64], on_offer: Models, prices: [F64]
   }
 }
 
-internal fn is_free(seating: Seating, grid: Grid, cell: Int) -> Bool {
-  grid.open[cell] and seating.occupants[cell] is none
-}
-
-internal fn seat_pins(item_count: Size, grid: Grid, pins: [Pin]) -> Seating {
-  proved require pins_can_hold(item_count, grid, pins)
-  claim result.is_partial(item_count, grid, pins)
-  claim never panics
-
-  var seating = Seating.new(item_count, grid.open.size)
-  for pin in pins {
-    invariant every item, seat in seating.seats {
-      if seat is some(cell) {
-        grid.open[cell] and pins.has(Pin { item, cell: grid.cell_at(cell) })
-      }
-    }
-
-    if seating.seats[pin.item] is none { seating.seat(pin.item, grid.index_of(pin.cell)) }
-  }
-
-  seating
+// Whether this is one of the items, and isn't pinned.
+spec fn is_loose(item: Int, item_count: Int, pins: [Pin]) -> Bool {
+  0 <= item < item_count and every pin in pins { pin.item != item }
 }

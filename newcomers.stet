@@ -1,10 +1,10 @@
 // Seats an update's newcomers. The other items are held in their cells by pins.
 
-import ./auction { is_free, seat_items, seat_pins, there_is_room }
+import ./auction { seat_items }
 import ./features { unmeasurable }
 import ./grid { Grid }
 import ./request { Pin, pins_can_hold }
-import ./seating { Seating }
+import ./seating { Seating, seat_pins, there_is_room }
 import ./site { Site }
 import ./swaps { swap_if_better }
 import ./training { train }
@@ -79,9 +79,9 @@ fn fill_in_order(edit seating: Seating, site: Site, room: Grid, held: [Pin]) {
     }
 
     invariant every item, seat in seating.seats { seat is not none or waiting.has(item) }
-    invariant waiting.is_empty() or every passed in 0..cell { not is_free(seating, room, passed) }
+    invariant waiting.is_empty() or every passed in 0..cell { not seating.is_free(room, passed) }
 
-    if not is_free(seating, room, cell) { continue }
+    if not seating.is_free(room, cell) { continue }
     best = waiting.min_by(item => misfit(seating, site, item, cell)) else continue
     seating.seat(best, cell)
     waiting.retain(item => item != best)
@@ -115,11 +115,11 @@ fn trade_places(edit seating: Seating, site: Site, room: Grid, held: [Pin]) {
 fn best_free_cell(seating: Seating, site: Site, room: Grid, item: Int) -> Int {
   proved require site.fits(seating) and 0 <= item < site.features.count
   proved require room.open.size == site.grid.open.size
-  proved require any cell in 0..room.open.size { is_free(seating, room, cell) }
-  claim 0 <= result < room.open.size and is_free(seating, room, result)
+  proved require any cell in 0..room.open.size { seating.is_free(room, cell) }
+  claim 0 <= result < room.open.size and seating.is_free(room, result)
   claim never panics except [unmeasurable]
 
-  free = List.filled_by(room.open.size, cell => cell).filter(cell => is_free(seating, room, cell))
+  free = List.filled_by(room.open.size, cell => cell).filter(cell => seating.is_free(room, cell))
   misfits = free.map(cell => misfit(seating, site, item, cell))
   least = misfits.find_min_by(steps => steps) else panic("there's a free cell")
 

@@ -3,7 +3,6 @@
 part proofs/packing
 
 import ./move_limit { MoveLimit }
-import ./auction { is_free }
 import ./grid { Grid }
 import ./request { Pin, pins_can_hold }
 import ./seating { Seating }
@@ -57,7 +56,7 @@ internal fn with_gaps_closed(
     invariant seating.is_complete((old seating).seats.size, grid, pins)
     invariant 0 <= gap <= last + 1 <= movable.size
     invariant moved == limit.used_by(seating) and 0 <= moved <= limit.allowance
-    invariant every cell in 0..gap { not is_free(seating, grid, cell) }
+    invariant every cell in 0..gap { not seating.is_free(grid, cell) }
     invariant every cell in gap..last + 1 {
       seating.occupants[cell] == (old seating).occupants[cell]
     }
@@ -76,7 +75,7 @@ internal fn with_gaps_closed(
 
     decreases last - gap
 
-    if not is_free(seating, grid, gap) {
+    if not seating.is_free(grid, gap) {
       gap += 1
     } else if not movable[last] {
       last -= 1

@@ -1,7 +1,9 @@
 // Who sits where. Items and cells both go by their indexes here.
 
+part proofs/seating
+
 import ./grid { Grid }
-import ./request { Pin }
+import ./request { Pin, pins_can_hold }
 
 // Only this module can change a seating, and it keeps the two lists in agreement.
 internal type Seating {
@@ -47,6 +49,31 @@ internal spec fn Seating.fills_same_cells(self, other: Seating) -> Bool {
 // Makes a seating in which nobody has a seat yet.
 internal fn Seating.new(item_count: Size, cell_count: Size) -> Seating {
   Seating { seats: List.filled(item_count, none), occupants: List.filled(cell_count, none) }
+}
+
+// Makes a seating in which only the pinned items have seats.
+internal fn seat_pins(item_count: Size, grid: Grid, pins: [Pin]) -> Seating {
+  proved require pins_can_hold(item_count, grid, pins)
+  claim result.is_partial(item_count, grid, pins)
+  claim never panics
+
+  var seating = Seating.new(item_count, grid.open.size)
+  for pin in pins {
+    invariant every item, seat in seating.seats {
+      if seat is some(cell) {
+        grid.open[cell] and pins.has(Pin { item, cell: grid.cell_at(cell) })
+      }
+    }
+
+    if seating.seats[pin.item] is none { seating.seat(pin.item, grid.index_of(pin.cell)) }
+  }
+
+  seating
+}
+
+// Whether a cell is open and empty.
+internal fn Seating.is_free(self, grid: Grid, cell: Int) -> Bool {
+  grid.open[cell] and @occupants[cell] is none
 }
 
 // Gives an empty cell to an item that has no seat.

@@ -1,16 +1,11 @@
-// Who may bid, and why an item that has no seat always has a cell to go to.
-part of auction
-
-// Whether this is one of the items, and isn't pinned.
-spec fn is_loose(item: Int, item_count: Int, pins: [Pin]) -> Bool {
-  0 <= item < item_count and every pin in pins { pin.item != item }
-}
+// Why an item that has no seat always has a cell to go to.
+part of seating
 
 // If every open cell were taken, that would take all the items, and this one too.
 internal proof fn there_is_room(seating: Seating, grid: Grid, item: Int) {
   require seating.occupants.size == grid.open.size, seating.seats.size <= grid.capacity()
   require 0 <= item < seating.seats.size, seating.seats[item] is none
-  claim any cell in 0..grid.open.size { is_free(seating, grid, cell) }
+  claim any cell in 0..grid.open.size { seating.is_free(grid, cell) }
 
   open_cells = range_list(0, grid.open.size).filter(cell => grid.open[cell])
   prove open_cells.size == grid.capacity()
