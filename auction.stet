@@ -6,7 +6,7 @@
 
 import ./features { Features }
 import ./grid { Grid }
-import ./models { Models, spacings_of }
+import ./models { Distances, Models, spacings_of }
 import ./request { Pin, pins_can_hold }
 import ./seating { Seating, seat_pins, there_is_room }
 
@@ -151,10 +151,10 @@ fn hold_auction(
 }
 
 // Copies of one item often bid one after another, so they share their distances from the lots.
-type LastBidder { vector: List<F64> = [], distances: Models? = none }
+type LastBidder { vector: List<F64> = [], distances: Distances? = none }
 
 spec fn LastBidder.fits(self, on_offer: Models) -> Bool {
-  if @distances is some(known) { known.count == on_offer.count and known.width == 1 } else { true }
+  if @distances is some(known) { known.count == on_offer.count } else { true }
 }
 
 fn LastBidder.best_lot(edit self, vector: [F64], on_offer: Models, prices: [F64]) -> Int {
@@ -171,7 +171,7 @@ fn LastBidder.best_lot(edit self, vector: [F64], on_offer: Models, prices: [F64]
   }
 
   if @distances is some(known) {
-    known.best_match([0.0], prices)
+    known.best_match(prices)
   } else {
     on_offer.best_match(vector, prices)
   }

@@ -145,20 +145,32 @@ inline fn Leader.offer(edit self, index: Int, cost: F64) {
   if cost < @cost or wins_tie { (@index, @cost) = (index, cost) }
 }
 
-// Each model's distance from the example, as a model of one feature. These match 0 as well as the
-// originals match the example, and are quicker to search.
-internal simd fn Models.distances_from(self, example: [F64]) -> Models {
+// Each model's distance from one example, for finding that example's best match again and again.
+internal type Distances { internal readonly count: Size, as_models: Models }
+  claim @as_models.count == @count and @as_models.width == 1
+
+internal simd fn Models.distances_from(self, example: [F64]) -> Distances {
   proved require example.size == @width
-  claim result.count == @count and result.width == 1
+  claim result.count == @count
   claim never panics
 
-  var distances = Models.new(@count, 1)
-  for block, edit strip in distances.strips {
+  var as_models = Models.new(@count, 1)
+  for block, edit strip in as_models.strips {
     squares = @squared_distances(block, example)
     for lane in 0..lanes { strip[lane] = squares[lane].sqrt() }
   }
 
-  distances
+  Distances { count: @count, as_models }
+}
+
+// The example's best match, without going through its features again. Each distance is kept as a
+// model of one feature, which is as far from 0 as the original is from the example.
+internal fn Distances.best_match(self, handicaps: [F64]) -> Int {
+  proved require @count > 0 and handicaps.size == @count
+  claim 0 <= result < @count
+  claim never panics
+
+  @as_models.best_match([0.0], handicaps)
 }
 
 // Whether a vector has a twin, and its distance from the nearest one that isn't its twin. That's
