@@ -18,19 +18,18 @@ import ./seating { Seating, seat_pins, there_is_room }
 // thousands of increments, and a crowd with no margins then has to match it one at a time.
 const increment_divisor = 3.0
 
-// What two items gain by trading cells goes with their gap times their models'. So an item keeps
-// its cell for good once the increment is a small share of that product, and the finer sales are
-// left to the crowds that need them.
+// What two items gain by trading cells goes with their distance times their models'. So an item
+// keeps its cell for good once the increment is a small share of that product, and the finer sales
+// are left to the crowds that need them.
 const last_increment_share = 0.2
 
 // In any more sales, the increment would be lost in rounding the prices.
 const most_sales = 30
 
-// A round is as many bids as there are cells on offer. A sale seldom takes more than a few dozen,
-// but in theory could take more rounds than there are cells. So one that drags on is left for the
-// next to finish.
-const most_rounds = 1000
-type Rounds = Int where 0 <= it <= most_rounds
+// A sale seldom takes more than a few dozen bids for each lot, but in theory could take more for
+// each than there are lots. So one that drags on is left for the next to finish.
+const most_bids_per_lot = 1000
+type BidsPerLot = Int where 0 <= it <= most_bids_per_lot
 
 internal fn seat_items(features: Features, grid: Grid, pins: [Pin], models: Models) -> Seating {
   proved require features.count <= grid.capacity() and pins_can_hold(features.count, grid, pins)
@@ -78,7 +77,7 @@ fn hold_auction(
   grid: Grid,
   pins: [Pin],
   models: Models,
-  rounds: Rounds = most_rounds,
+  bids_per_lot: BidsPerLot = most_bids_per_lot,
 ) {
   proved require seating.is_complete(features.count, grid, pins)
   proved require models.count == grid.open.size and models.width == features.width
@@ -116,7 +115,7 @@ fn hold_auction(
     }
 
     var last_bidder = LastBidder {}
-    for _ in 0..rounds * lots.size {
+    for _ in 0..bids_per_lot * lots.size {
       invariant seating.is_complete(features.count, grid, pins)
       invariant seating.fills_same_cells(old seating)
       invariant every item in waiting { is_loose(item, features.count, pins) }
@@ -138,7 +137,8 @@ fn hold_auction(
     if waiting.is_empty() {
       contested = List.filled_by(lots.size, lot => lot).filter(lot => {
         item = seating.occupants[lots[lot]] else panic("a lot has an occupant")
-        increment > last_increment_share * lot_spacings[lot].gap * item_spacings[item].gap
+        increment
+          > last_increment_share * lot_spacings[lot].to_nearest * item_spacings[item].to_nearest
       })
 
       lots = contested.map(lot => lots[lot])

@@ -23,7 +23,7 @@ test "served in turn, each item gets the best cell that's open and free" {
 
 // The slowest auctions have models that are mostly the same, so that the increment falls to its
 // least, and a crowd that has to be priced out of them.
-test "a price war ends by itself, before the rounds run out" (seed: Int) {
+test "a price war ends by itself, before the bids run out" (seed: Int) {
   var rng = random.new(seed)
   (count, width) = (4 + rng.below(30), 1 + rng.below(40))
   (wanted, bidders) = (1 + rng.below(count), 1 + rng.below(count))
@@ -36,7 +36,7 @@ test "a price war ends by itself, before the rounds run out" (seed: Int) {
   )
   grid = Grid.new(:square, count, 1)
   var hurried = serve_in_turn(features, grid, [], models)
-  hold_auction(edit hurried, features, grid, [], models, rounds: most_rounds / 10)
+  hold_auction(edit hurried, features, grid, [], models, bids_per_lot: most_bids_per_lot / 10)
   expect hurried.seats == seat_items(features, grid, [], models).seats
 }
 
@@ -58,14 +58,14 @@ fn lumpy_items(edit rng: random.Rng, count: Int) -> List<List<F64>> {
 }
 
 // The sales are limited in number, so this limits the auction's time to a multiple of training's.
-test "however lumpy the items are, no sale takes many rounds" (seed: Int) {
+test "however lumpy the items are, no sale takes many bids for each lot" (seed: Int) {
   set_time_limit(120s)
   var rng = random.new(seed)
   grid = Grid.new(:square, 16, 16)
   features = Features.of(lumpy_items(edit rng, grid.capacity()))
   models = train(features, grid, [], 5, seed)
   var hurried = serve_in_turn(features, grid, [], models)
-  hold_auction(edit hurried, features, grid, [], models, rounds: 30)
+  hold_auction(edit hurried, features, grid, [], models, bids_per_lot: 30)
   expect hurried.seats == seat_items(features, grid, [], models).seats
 }
 
@@ -76,7 +76,7 @@ test "sales that are cut short leave everyone a seat, in the same cells" {
   models = Models.of(List.filled_by(9, cell => List.filled(1, F64(cell) / 9.0)), 1)
   before = serve_in_turn(features, grid, pins, models)
   var after = copy before
-  hold_auction(edit after, features, grid, pins, models, rounds: each(0, 1))
+  hold_auction(edit after, features, grid, pins, models, bids_per_lot: each(0, 1))
   expect Set.of(after.seats) == Set.of(before.seats) and after.seats[6] == 4
 }
 

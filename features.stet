@@ -78,7 +78,7 @@ internal fn Features.vectors(self) -> List<List<F64>> {
 // The straight-line distance between two items, in steps.
 internal fn Features.difference(self, a: Int, b: Int) -> Int {
   proved require 0 <= a < @count and 0 <= b < @count
-  claim result == @gap(a, b)
+  claim result == @difference_or_zero(a, b)
 
   @measure(min(a, b), max(a, b)) else unmeasurable()
 }
@@ -86,8 +86,9 @@ internal fn Features.difference(self, a: Int, b: Int) -> Int {
 // The one panic that the proofs allow, since they can't follow the floats through their scaling.
 internal fn unmeasurable() -> never { panic("scaled features lie between -1 and 1") }
 
-// The same number, for claims. It's always measured from the lower item, so the order can't matter.
-internal spec fn Features.gap(self, a: Int?, b: Int?) -> Int {
+// The difference for claims, which is 0 if either item is missing. It's always measured from the
+// lower item, so the order can't matter.
+internal spec fn Features.difference_or_zero(self, a: Int?, b: Int?) -> Int {
   claim result >= 0
 
   if a is some(x) and b is some(y) and 0 <= x < @count and 0 <= y < @count {

@@ -36,7 +36,9 @@ pub data Options {
   seed: Int = 0,
   // How many times the map is shown each item.
   rounds: Int where it >= 1 = 20,
-  // How many columns and rows apart two items may be, for a swap to be tried. 0 turns swaps off.
+  // How many columns and rows apart two items may be, for a swap to be tried. With 0, none is.
+  // This doesn't limit seating, in which the items that are being placed, such as an update's
+  // newcomers, may still trade cells at any distance.
   swap_reach: Size = 3,
   // Whether items take the earliest open cells in reading order, so that spare cells come last.
   packed: Bool = false,

@@ -7,7 +7,7 @@
 const lanes = 16
 
 // Vectors this close are twins. A map can't tell them apart any better than identical ones.
-const twin_gap = 1e-9
+const twin_tolerance = 1e-9
 
 // Each block has `width` strips, one for each feature. The last block may have lanes to spare.
 internal type Models {
@@ -175,7 +175,7 @@ internal fn Distances.best_match(self, handicaps: [F64]) -> Int {
 
 // Whether a vector has a twin, and its distance from the nearest one that isn't its twin. That's
 // infinity if they all are.
-internal data Spacing { has_twin: Bool, gap: F64 }
+internal data Spacing { has_twin: Bool, to_nearest: F64 }
 
 internal fn spacings_of(vectors: [List<F64>], width: Size) -> List<Spacing> {
   proved require every vector in vectors { vector.size == width }
@@ -198,7 +198,7 @@ simd fn Models.spacing_of(self, example: [F64]) -> Spacing {
     distances = @squared_distances(block, example)
 
     // Once a twin is found, more of them change nothing.
-    ignored = if alike > 1 { twin_gap * twin_gap } else { -1.0 }
+    ignored = if alike > 1 { twin_tolerance * twin_tolerance } else { -1.0 }
     var contenders = 0
     for lane in 0..lanes {
       contenders += Int(distances[lane] > ignored) & Int(distances[lane] < least)
@@ -207,11 +207,15 @@ simd fn Models.spacing_of(self, example: [F64]) -> Spacing {
     if contenders == 0 { continue }
 
     for distance in distances[..min(lanes, @count - block * lanes)] {
-      if distance <= twin_gap * twin_gap { alike += 1 } else { least = min(least, distance) }
+      if distance <= twin_tolerance * twin_tolerance {
+        alike += 1
+      } else {
+        least = min(least, distance)
+      }
     }
   }
 
-  Spacing { has_twin: alike > 1, gap: least.sqrt() }
+  Spacing { has_twin: alike > 1, to_nearest: least.sqrt() }
 }
 
 inline fn Models.squared_distances(self, block: Int, example: [F64]) -> [F64; lanes] {

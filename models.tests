@@ -40,6 +40,6 @@ test "each spacing is what a plain search finds" (points: List<(Level, Level)>) 
     squares = all.map(other => (other.0 - x).pow(2) + (other.1 - y).pow(2))
     least = squares.filter(square => square > 0).min()
     expect spacings[at].has_twin == (squares.count(square => square == 0) > 1)
-    expect spacings[at].gap == (least.map(square => F64(square).sqrt()) else F64.infinity())
+    expect spacings[at].to_nearest == (least.map(square => F64(square).sqrt()) else F64.infinity())
   }
 }

@@ -101,5 +101,5 @@ internal spec fn Site.around(self, occupants: [Int?], cell: Int, count: Int) -> 
 // The difference between the items in two cells, or 0 if they aren't neighbors or one is empty.
 internal spec fn Site.across(self, occupants: [Int?], a: Int, b: Int) -> Int {
   if not (@grid.touch(a, b) and occupants.size == @grid.open.size) { return 0 }
-  @features.gap(occupants[a], occupants[b])
+  @features.difference_or_zero(occupants[a], occupants[b])
 }

@@ -37,7 +37,7 @@ const most_blur = 3.0 * blur_per_feature
 const least_span_times_distance = 5e-13
 
 // A blur stays well clear of the nearest other item, repeated or not.
-const most_share_of_gap = 0.25
+const most_share_of_nearest = 0.25
 
 // Shows the map every item once in each round, in a new order each time.
 internal fn train(features: Features, grid: Grid, pins: [Pin], rounds: Int, seed: Int) -> Models {
@@ -88,7 +88,7 @@ fn blur_spans(features: Features) -> List<F64?> {
   spacings = spacings_of(features.vectors(), features.width)
   twins = List
     .filled_by(features.count, item => item)
-    .filter(item => spacings[item].has_twin and spacings[item].gap.is_finite())
+    .filter(item => spacings[item].has_twin and spacings[item].to_nearest.is_finite())
   among_twins = if twins.size == features.count {
     copy spacings
   } else {
@@ -98,8 +98,8 @@ fn blur_spans(features: Features) -> List<F64?> {
   blur = min(blur_per_feature * F64(features.width), most_blur)
   var spans = List<F64?>.filled(features.count, none)
   for at, item in twins {
-    distance = among_twins[at].gap
-    widest = most_share_of_gap * spacings[item].gap / F64(features.width).sqrt()
+    distance = among_twins[at].to_nearest
+    widest = most_share_of_nearest * spacings[item].to_nearest / F64(features.width).sqrt()
     spans[item] = min(max(blur * distance, least_span_times_distance / distance), widest)
   }
 
