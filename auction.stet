@@ -4,9 +4,11 @@
 // leaves the last items whatever holes remain, anywhere on the grid. So they then bid for those
 // cells, as in Bertsekas's auction algorithm, and a crowd spreads by nudging its neighbors along.
 
+part proofs/auction
+
 import ./features { Features }
 import ./grid { Grid }
-import ./models { Distances, Models, spacings_of }
+import ./models { Distances, Models, Spacing, spacings_of }
 import ./request { Pin, pins_can_hold }
 import ./seating { Seating, seat_pins, there_is_room }
 
@@ -69,8 +71,8 @@ fn serve_in_turn(features: Features, grid: Grid, pins: [Pin], models: Models) ->
   seating
 }
 
-// The items that aren't pinned bid for each other's cells, which are the lots. An item that's
-// waiting to bid sits in a lot that's unsold, so everyone has a seat throughout.
+// The items that aren't pinned bid for each other's cells, which are the lots, in a series of
+// sales.
 fn hold_auction(
   edit seating: Seating,
   features: Features,
@@ -86,68 +88,94 @@ fn hold_auction(
   claim never panics
   claim terminates
 
-  movable = seating.movable_cells(grid, pins)
-  var lots = List<Int>()
-  for cell, can_move in movable {
-    invariant every lot in lots { 0 <= lot < grid.open.size and movable[lot] }
-
-    if can_move { lots.push(cell) }
-  }
-
+  var lots = list_lots(seating, grid, pins, models)
   item_spacings = spacings_of(features.vectors(), features.width)
-  var lot_spacings = spacings_of(lots.map(cell => models.vector(cell)), features.width)
 
   // Each feature adds at most 4 to a squared distance, so this is near the largest there can be.
-  var increment = F64(max(features.width, 1)), prices = List.filled(lots.size, 0.0)
+  var increment = F64(max(features.width, 1))
   for _ in 0..most_sales {
     invariant seating.is_complete(features.count, grid, pins)
     invariant seating.fills_same_cells(old seating)
-    invariant every lot in lots { 0 <= lot < grid.open.size and movable[lot] }
-    invariant prices.size == lots.size and lot_spacings.size == lots.size
+    invariant every lot in lots { can_be_sold(lot.cell, seating, grid, pins) }
 
     if lots.size < 2 { break }
-    on_offer = Models.of(lots.map(cell => models.vector(cell)), features.width)
-    var sold = List.filled(lots.size, false), waiting = Deque<Int>()
-    for cell in lots {
-      invariant every item in waiting { is_loose(item, features.count, pins) }
-
-      waiting.push_back(seating.occupants[cell] else panic("a lot has an occupant"))
-    }
-
-    var last_bidder = LastBidder {}
-    for _ in 0..bids_per_lot * lots.size {
-      invariant seating.is_complete(features.count, grid, pins)
-      invariant seating.fills_same_cells(old seating)
-      invariant every item in waiting { is_loose(item, features.count, pins) }
-      invariant last_bidder.fits(on_offer)
-
-      item = waiting.pop_front() else break
-      best = last_bidder.best_lot(features.vector(item), on_offer, prices)
-      prices[best] += increment
-      cell = lots[best]
-      if replace(edit sold[best], true) {
-        waiting.push_back(seating.occupants[cell] else panic("a lot has an occupant"))
-      }
-
-      from = seating.seats[item] else panic("everyone has a seat")
-      prove 0 <= from < grid.open.size and 0 <= cell < grid.open.size
-      seating.swap(from, cell)
-    }
-
-    if waiting.is_empty() {
-      contested = List.filled_by(lots.size, lot => lot).filter(lot => {
-        item = seating.occupants[lots[lot]] else panic("a lot has an occupant")
-        increment
-          > last_increment_share * lot_spacings[lot].to_nearest * item_spacings[item].to_nearest
-      })
-
-      lots = contested.map(lot => lots[lot])
-      lot_spacings = contested.map(lot => lot_spacings[lot])
-      prices = contested.map(lot => prices[lot])
+    all_sold = hold_sale(edit seating, edit lots, features, models, increment, bids_per_lot)
+    if all_sold {
+      lots.retain(lot => lot.is_contested(seating, item_spacings, increment))
     }
 
     increment /= increment_divisor
   }
+}
+
+// A cell that's for sale. `spacing` is that of its model among those of all the lots.
+data Lot { cell: Int, spacing: Spacing, price: F64 = 0.0 }
+
+fn list_lots(seating: Seating, grid: Grid, pins: [Pin], models: Models) -> List<Lot> {
+  proved require seating.is_complete(seating.seats.size, grid, pins)
+  proved require models.count == grid.open.size
+  claim every lot in result { can_be_sold(lot.cell, seating, grid, pins) }
+  claim never panics
+
+  movable = seating.movable_cells(grid, pins)
+  cells = List.filled_by(movable.size, cell => cell).filter(cell => movable[cell])
+  spacings = spacings_of(cells.map(cell => models.vector(cell)), models.width)
+  List.filled_by(cells.size, at => Lot { cell: cells[at], spacing: spacings[at] })
+}
+
+// Whether the increment is still too coarse for the lot's item to keep it for good.
+fn Lot.is_contested(self, seating: Seating, item_spacings: [Spacing], increment: F64) -> Bool {
+  item = occupant_of(seating, @cell)
+  increment > last_increment_share * @spacing.to_nearest * item_spacings[item].to_nearest
+}
+
+// Each waiting item bids for the lot that suits it best at its price, and whoever held that lot
+// waits to bid again. A waiting item sits in a lot that's unsold, so everyone has a seat
+// throughout. Returns whether every lot was sold before the bids ran out.
+fn hold_sale(
+  edit seating: Seating,
+  edit lots: List<Lot>,
+  features: Features,
+  models: Models,
+  increment: F64,
+  bids_per_lot: BidsPerLot,
+) -> Bool {
+  proved require seating.seats.size == features.count and models.width == features.width
+  proved require seating.occupants.size == models.count
+  proved require every lot in lots { is_filled(lot.cell, seating) }
+  claim lots.size == old lots.size and every at, lot in lots { lot.cell == (old lots)[at].cell }
+  claim moves_only_among(old lots.map(lot => lot.cell), old seating, seating)
+  claim never panics
+  claim terminates
+
+  cells = lots.map(lot => lot.cell)
+  on_offer = Models.of(cells.map(cell => models.vector(cell)), features.width)
+  var prices = lots.map(lot => lot.price), sold = List.filled(lots.size, false)
+  var waiting = Deque<Int>(), last_bidder = LastBidder {}
+  for cell in cells {
+    invariant every item in waiting { sits_among(cells, item, seating) }
+
+    waiting.push_back(occupant_of(seating, cell))
+  }
+
+  for _ in 0..bids_per_lot * lots.size {
+    invariant moves_only_among(cells, old seating, seating)
+    invariant every item in waiting { sits_among(cells, item, seating) }
+    invariant last_bidder.fits(on_offer)
+
+    item = waiting.pop_front() else break
+    best = last_bidder.best_lot(features.vector(item), on_offer, prices)
+    prices[best] += increment
+    if replace(edit sold[best], true) { waiting.push_back(occupant_of(seating, cells[best])) }
+    seating.swap(seating.seats[item] else panic("a bidder has a seat"), cells[best])
+  }
+
+  for at, edit lot in lots { lot.price = prices[at] }
+  waiting.is_empty()
+}
+
+fn occupant_of(seating: Seating, cell: Int) -> Int {
+  seating.occupants[cell] else panic("a lot has an occupant")
 }
 
 // Copies of one item often bid one after another, so they share their distances from the lots.
@@ -175,9 +203,4 @@ fn LastBidder.best_lot(edit self, vector: [F64], on_offer: Models, prices: [F64]
   } else {
     on_offer.best_match(vector, prices)
   }
-}
-
-// Whether this is one of the items, and isn't pinned.
-spec fn is_loose(item: Int, item_count: Int, pins: [Pin]) -> Bool {
-  0 <= item < item_count and every pin in pins { pin.item != item }
 }
