@@ -15,11 +15,21 @@ const settled_per_quick_newcomer = 100
 // A third pass of trades would gain next to nothing.
 const trading_passes = 2
 
-// With cells to spare, each newcomer in turn takes the free cell where it fits best, which needs no
-// training. But a crowd would huddle around a few settled items in no overall order, so it's seated
-// as a fresh gallery is. With no cell to spare, the last newcomers would get whatever was left, so
-// all but a small batch is a crowd. `room` is the site's grid, with any cells that they mustn't
-// take blocked.
+// The ways to seat a batch of newcomers. Only `by_map` trains anything.
+type Method = by_map | items_choose | cells_choose
+
+// A small batch is seated one at a time, and a crowd as a fresh gallery is.
+fn method_for(newcomers: Int, settled: Int, has_spare_cells: Bool) -> Method {
+  if has_spare_cells {
+    // If they outnumbered the settled items, they would huddle around those in no overall order.
+    if newcomers <= settled { :items_choose } else { :by_map }
+  } else {
+    // The last to be seated get whatever is left, so all but a very small batch is a crowd.
+    if newcomers <= max(settled / settled_per_quick_newcomer, 1) { :cells_choose } else { :by_map }
+  }
+}
+
+// `room` is the site's grid, with any cells that the newcomers mustn't take blocked.
 internal fn seat_newcomers(
   site: Site,
   room: Grid,
@@ -34,23 +44,29 @@ internal fn seat_newcomers(
   claim never panics except [unmeasurable]
 
   var seating = seat_pins(site.features.count, room, held)
-  is_full = room.capacity() == site.features.count
-  most_untrained = if is_full {
-    max(settled_count / settled_per_quick_newcomer, 1)
-  } else {
-    settled_count
+  newcomers = seating.seats.count(seat => seat is none)
+  has_spare_cells = room.capacity() > site.features.count
+  match method_for(newcomers, settled_count, has_spare_cells) {
+    :by_map => {
+      models = train(site.features, room, held, rounds, seed)
+      seating = seat_items(site.features, room, held, models)
+    }
+    :items_choose => let_items_choose(edit seating, site, room, held)
+    :cells_choose => {
+      let_cells_choose(edit seating, site, room, held)
+      trade_places(edit seating, site, room, held)
+    }
   }
 
-  if seating.seats.count(seat => seat is none) > most_untrained {
-    models = train(site.features, room, held, rounds, seed)
-    return seat_items(site.features, room, held, models)
-  }
+  seating
+}
 
-  if is_full {
-    fill_in_order(edit seating, site, room, held)
-    trade_places(edit seating, site, room, held)
-    return seating
-  }
+// Each newcomer in item order takes the free cell where it fits best.
+fn let_items_choose(edit seating: Seating, site: Site, room: Grid, held: [Pin]) {
+  proved require room.open.size == site.grid.open.size and site.features.count <= room.capacity()
+  proved require seating.is_partial(site.features.count, room, held)
+  claim seating.is_complete(site.features.count, room, held)
+  claim never panics except [unmeasurable]
 
   for item in 0..site.features.count {
     if seating.seats[item] is none {
@@ -58,13 +74,11 @@ internal fn seat_newcomers(
       seating.seat(item, best_free_cell(seating, site, room, item))
     }
   }
-
-  seating
 }
 
 // Each free cell in reading order takes the newcomer that fits it best, so that a run of cells goes
 // from one lookalike to the next.
-fn fill_in_order(edit seating: Seating, site: Site, room: Grid, held: [Pin]) {
+fn let_cells_choose(edit seating: Seating, site: Site, room: Grid, held: [Pin]) {
   proved require room.open.size == site.grid.open.size and site.features.count <= room.capacity()
   proved require seating.is_partial(site.features.count, room, held)
   claim seating.is_complete(site.features.count, room, held)
