@@ -3,9 +3,10 @@
 
 import random
 
+import ./blur { blur_spans, blurred }
 import ./features { Features }
 import ./grid { Cell, Grid }
-import ./models { Models, spacings_of }
+import ./models { Models }
 import ./request { Pin, pins_can_hold }
 
 // Pulls start wide and strong, which settles the overall order, and end narrow and gentle, which
@@ -22,22 +23,6 @@ const cutoff = 2.5
 // cells next to them along.
 const examples_per_pin_turn = 2
 const least_pin_radius = 1.0
-
-// Identical items would make a flat patch of identical models, with nothing to say which side of it
-// the next kind should spill into. So an item that has a twin is shown to the map blurred, across a
-// share of its distance from the next repeated kind. That has to be as slight as the noise in
-// nearly identical items. If it's much wider, kinds on a line lie in diagonal bands, and spare
-// cells cut the middle one in two. Kinds that have several features seldom lie on a line, and do
-// better with a little more.
-const blur_per_feature = 8e-4
-const most_blur = 3.0 * blur_per_feature
-
-// The auction sees a patch's slope only if the blur's span times that distance is well over its
-// last increment. So where a far-off item makes the distances tiny, the blur is wider.
-const least_span_times_distance = 5e-13
-
-// A blur stays well clear of the nearest other item, repeated or not.
-const most_share_of_nearest = 0.25
 
 // Shows the map every item once in each round, in a new order each time.
 internal fn train(features: Features, grid: Grid, pins: [Pin], rounds: Int, seed: Int) -> Models {
@@ -78,39 +63,6 @@ internal fn train(features: Features, grid: Grid, pins: [Pin], rounds: Int, seed
   }
 
   models
-}
-
-// How widely each of an item's features is blurred, or none if it's shown as it is.
-fn blur_spans(features: Features) -> List<F64?> {
-  claim result.size == features.count
-  claim never panics
-
-  spacings = spacings_of(features.vectors(), features.width)
-  twins = List
-    .filled_by(features.count, item => item)
-    .filter(item => spacings[item].has_twin and spacings[item].to_nearest.is_finite())
-  among_twins = if twins.size == features.count {
-    copy spacings
-  } else {
-    spacings_of(twins.map(item => copy features.vector(item)), features.width)
-  }
-
-  blur = min(blur_per_feature * F64(features.width), most_blur)
-  var spans = List<F64?>.filled(features.count, none)
-  for at, item in twins {
-    distance = among_twins[at].to_nearest
-    widest = most_share_of_nearest * spacings[item].to_nearest / F64(features.width).sqrt()
-    spans[item] = min(max(blur * distance, least_span_times_distance / distance), widest)
-  }
-
-  spans
-}
-
-fn blurred(vector: [F64], span: F64?, edit rng: random.Rng) -> List<F64> {
-  claim result.size == vector.size
-
-  across = span else return copy vector
-  vector.map(value => value + across * (rng.float() - 0.5))
 }
 
 // Keeps a blocked cell from being anyone's best match.
