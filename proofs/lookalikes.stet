@@ -52,10 +52,6 @@ proof fn limit_in_callers_terms(
     item => is_settled(item, earlier, grid, pins) and earlier[item] != gallery.seats.get(item),
     item => limit.is_away(item, gallery.seating.seats[item]),
   )
-  count_range(items, item => limit.is_away(item, gallery.seating.seats[item]))
-  prove if limit.settled_count() == 0 {
-    every home in limit.homes { home is none }
-  }
 
   if packing.is_packed_within(gallery.seating, grid, pins, limit) {
     who_follows_gaps(gallery, pins, earlier, limit)
