@@ -234,6 +234,10 @@ fn seat_around_settled(
   proved require earlier_cells.could_have_been(earlier, count)
   proved require earlier_cells.are_homes(limit.homes, earlier, site.grid, pins)
   claim result.is_complete(count, site.grid, pins) and limit.used_by(result) == 0
+  claim every seat_newcomers(_, _, _, _, _, _) returned seated {
+    site.is_same_or_smoother(seated, result) and result.fills_same_cells(seated)
+  }
+
   claim if options.packed {
     packing.only_settled_follow_gaps(result, site.grid, pins, limit)
   }
@@ -268,6 +272,10 @@ fn spend_allowance(
 
   claim seating.is_complete(site.features.count, site.grid, pins)
   claim limit.used_by(seating) <= limit.allowance
+  claim if not options.packed {
+    site.is_same_or_smoother(old seating, seating) and seating.fills_same_cells(old seating)
+  }
+
   claim if options.packed { packing.is_packed_within(seating, site.grid, pins, limit) }
   claim never panics except [unmeasurable]
 
